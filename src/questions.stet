@@ -1,0 +1,42 @@
+// A question that she has asked, and the fact that an answer to it makes.
+import ./remarks { Kind, Remark }
+import ./topics { Mood, Prompt, Reaction, Topic, questions_per_topic }
+import ./wording { fill, readdress }
+
+// `earlier` has your answers to the questions that led up to this one.
+pub data Question { topic: Topic, earlier: List<Remark> = [] }
+  where earlier.size < questions_per_topic
+
+fn Question.prompt(self) -> Prompt { @topic.script[@earlier.size] }
+
+pub fn Question.wants(self) -> Kind { @prompt().wants }
+
+pub fn Question.text(self) -> Text { fill(@prompt().ask, @earlier, :you) }
+
+pub data Fact { question: Question, answer: Remark }
+
+// Returns your answers on this topic, up to and including this one.
+fn Fact.answers(self) -> List<Remark> { @question.earlier + [@answer] }
+
+// Returns the question with which she pursues this fact, unless its topic has run out.
+pub fn Fact.follow_up(self) -> Question? {
+  if @question.earlier.size + 1 == questions_per_topic { return none }
+  Question { topic: @question.topic, earlier: @answers() }
+}
+
+fn Fact.reaction(self) -> Reaction {
+  prompt = @question.prompt()
+  match @answer.tone {
+    :homely => prompt.homely
+    :grand => prompt.grand
+    :shady => prompt.shady
+  }
+}
+
+pub fn Fact.mood(self) -> Mood { @reaction().0 }
+
+pub fn Fact.reply(self) -> Text { fill(@reaction().1, @answers(), :you) }
+
+pub fn Fact.told_to_you(self) -> Text { fill(readdress(@question.prompt().fact), @answers(), :you) }
+
+pub fn Fact.told_to_sister(self) -> Text { fill(@question.prompt().fact, @answers(), :sister) }
