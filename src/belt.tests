@@ -1,0 +1,48 @@
+import random
+import ./remarks { Kind }
+
+fn new_belt(seed: u64) -> Belt {
+  var rng = random.new(seed)
+  Belt(edit rng)
+}
+
+fn Belt.can_answer_anything(self) -> Bool {
+  Kind.all.all(kind => @plates.any(plate => plate is :remark(remark) and remark.answers(kind)))
+}
+
+test "a new belt has each dish, no repeats, and an answer to any question" (seed: u64) {
+  belt = new_belt(seed)
+  expect Dish.all.all(dish => belt.plates.has(:dish(dish)))
+  expect Set.of(belt.plates).size == 15
+  expect belt.can_answer_anything()
+}
+
+test "in five turns every plate comes within reach twice, and is back where it began" (seed: u64) {
+  start = new_belt(seed)
+  var belt = copy start, seen = List<Plate>()
+  for _ in 0..5 {
+    seen.extend(belt.plates[..reach])
+    belt.advance()
+  }
+
+  expect belt.plates == start.plates
+  expect start.plates.all(plate => seen.count(other => other == plate) == 2)
+}
+
+test "a gap is filled with a remark that hasn't been seen" (seed: u64, positions: [Position; 30]) {
+  var belt = new_belt(seed)
+  var seen = Set.of(belt.plates)
+  for position in positions {
+    before = copy belt.plates
+    expect belt.pick_up(position) == before[position]
+    expect belt.plates[position] is :remark(_) and not seen.has(belt.plates[position])
+    seen.add(belt.plates[position])
+    belt.advance()
+  }
+}
+
+test "the chef replaces the only answer to a kind of question" (seed: u64, position: Position) {
+  var belt = new_belt(seed)
+  _ = belt.pick_up(position)
+  expect belt.can_answer_anything()
+}
