@@ -1,0 +1,112 @@
+// The date itself, a turn at a time: you act, she responds, and the belt moves on.
+import random
+import ./belt { Belt, Dish, Position, belt_size, stride }
+import ./conversation { Conversation, is_latest_fit }
+import ./questions { Fact, Question }
+import ./remarks { Remark }
+import ./topics { Topic }
+
+pub const turns_per_evening = 20
+
+// She's nervous, and asks this many before you can get a word in.
+const opening_questions = 2
+
+pub type Move = pick_up(Position) | wait
+
+// `is_late` says that she had asked something else since the question that you answered.
+pub type Action = answered(fact: Fact, is_late: Bool) | blurted(Remark) | ate(Dish) | waited
+
+// What you did in a turn, and what she asked next.
+pub data Turn { action: Action, question: Question? }
+
+pub type Evening {
+  pub readonly belt: Belt,
+  pub readonly talk: Conversation,
+  pub readonly turns_left: Size = turns_per_evening,
+}
+
+pub fn Evening.new(seed: u64) -> Evening {
+  claim result.talk.facts == [] and result.talk.strays == []
+
+  var rng = random.new(seed), agenda = List<Topic>()
+  agenda.extend(Topic.all)
+  rng.shuffle(edit agenda)
+
+  var talk = Conversation(agenda)
+  for _ in 0..opening_questions { _ = talk.change_subject() }
+  Evening { belt: Belt(edit rng), talk }
+}
+
+pub fn Evening.is_over(self) -> Bool { @turns_left == 0 }
+
+// Returns the remark that this move would say.
+spec fn spoken(belt: Belt, move: Move) -> Remark? {
+  if move is :pick_up(position) and belt.plates[position] is :remark(remark) {
+    remark
+  } else {
+    none
+  }
+}
+
+pub fn Evening.play(edit self, move: Move) -> Turn {
+  require not @is_over()
+  claim @turns_left == old @turns_left - 1
+
+  // Each plate that you don't take stays on the belt, and they all move the same distance.
+  claim every at in 0..belt_size {
+    (move is :pick_up(position) and position == at)
+      or @belt.plates[(at + belt_size - stride) % belt_size] == (old @belt.plates)[at]
+  }
+
+  // What you say answers the latest question that it can. She remembers that, and follows it up.
+  claim every at in 0..(old @talk.open).size {
+    if spoken(old @belt, move) is some(remark) and is_latest_fit(old @talk.open, at, remark) {
+      result.action is :answered(fact, _)
+        and fact.question == (old @talk.open)[at]
+        and fact.answer == remark
+        and @talk.facts == old @talk.facts + [fact]
+        and (@is_over() or fact.follow_up() is none or @talk.open.last() == fact.follow_up())
+    }
+  }
+
+  // She learns nothing unless you say something that answers a question that she has asked.
+  claim @talk.facts == old @talk.facts
+    or (spoken(old @belt, move) is some(remark)
+      and (old @talk.open).any(question => remark.answers(question.wants())))
+
+  // Nor does she ever put words in your mouth.
+  claim @talk.strays == old @talk.strays
+    or (spoken(old @belt, move) is some(remark) and @talk.strays == old @talk.strays + [remark])
+
+  // A question that you don't answer stays open.
+  claim every question in old @talk.open {
+    @talk.open.has(question) or (result.action is :answered(fact, _) and fact.question == question)
+  }
+
+  action = @act(move)
+  @belt.advance()
+  @turns_left -= 1
+  question = if @is_over() { none } else { @respond(action) }
+  Turn { action, question }
+}
+
+fn Evening.act(edit self, move: Move) -> Action {
+  :pick_up(position) = move else return :waited
+  match @belt.pick_up(position) {
+    :dish(dish) => :ate(dish)
+    :remark(remark) => {
+      fits_latest = @talk.open.last() is some(latest) and remark.answers(latest.wants())
+      fact = @talk.hear(remark) else return :blurted(remark)
+      :answered(fact, not fits_latest)
+    }
+  }
+}
+
+// She can't bear a silence, but she won't ask anything while your mouth is full.
+fn Evening.respond(edit self, action: Action) -> Question? {
+  match action {
+    :answered(fact, _) => @talk.pursue(fact) else @talk.change_subject()
+    :blurted(_) | :waited => @talk.change_subject()
+    :ate(_) => none
+  }
+}

@@ -1,0 +1,75 @@
+import ./belt { Plate, reach }
+
+// A second account of the rules, from the words of the spec. It tells what a remark can answer from
+// the words of the question, and sees the belt as a ring that stays put while you move along it.
+type Model {
+  ring: List<Plate>,
+  front: Int = 0,
+  open: List<Question>,
+  facts: List<Fact> = [],
+  strays: List<Remark> = [],
+}
+
+fn Model.say(edit self, remark: Remark) {
+  for at in reverse 0..@open.size {
+    text = " {@open[at].text().lower_ascii()}"
+    if remark.kinds.any(kind => text.contains(" {kind.words} ")) {
+      @facts.push(Fact { question: @open.remove(at), answer: remark })
+      return
+    }
+  }
+
+  @strays.push(remark)
+}
+
+test "a whole evening agrees with a plain model" (seed: u64, moves: [Move; turns_per_evening]) {
+  var evening = Evening(seed)
+  var model = Model { ring: evening.belt.plates, open: evening.talk.open }
+  var seen = Set.of(model.ring)
+  for move in moves {
+    turn = evening.play(move)
+    if move is :pick_up(position) {
+      slot = (model.front + position) % 15
+      if model.ring[slot] is :remark(remark) { model.say(remark) }
+
+      fresh = evening.belt.plates[(position + 12) % 15]
+      expect fresh is :remark(_) and not seen.has(fresh)
+      seen.add(fresh)
+      model.ring[slot] = fresh
+    }
+
+    model.front = (model.front + 3) % 15
+    if turn.question is some(question) { model.open.push(question) }
+
+    expect evening.belt.plates == model.ring[model.front..] + model.ring[..model.front]
+    expect evening.talk.open == model.open
+    expect evening.talk.facts == model.facts and evening.talk.strays == model.strays
+  }
+
+  expect evening.is_over()
+}
+
+test "she asks only about what you really said" (seed: u64, moves: [Move; turns_per_evening]) {
+  var evening = Evening(seed)
+  for move in moves {
+    question = evening.play(move).question else continue
+    on_topic = evening.talk.facts.filter(fact => fact.question.topic == question.topic)
+    expect question.earlier == on_topic.map(fact => fact.answer)
+  }
+}
+
+test "she fills a silence with a new topic" (seed: u64) {
+  var evening = Evening(seed)
+  expect evening.talk.open.size == 2
+  expect evening.play(:wait).question?.earlier == []
+  expect evening.talk.open.size == 3
+}
+
+test "she asks nothing while you eat" (seed: u64) {
+  var evening = Evening(seed)
+  while not evening.belt.plates[..reach].any(plate => plate is :dish(_)) { _ = evening.play(:wait) }
+
+  position =
+    evening.belt.plates.find_where(plate => plate is :dish(_)) else panic("one is in reach")
+  expect evening.play(:pick_up(position)) is Turn { action: :ate(_), question: none }
+}
