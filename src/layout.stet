@@ -1,0 +1,20 @@
+// Lays text out for a terminal that's 80 columns wide.
+import unicode/wrapping
+
+pub const width = 78
+
+// Returns the text as whole lines, with the label before the first and as much space before the
+// rest.
+pub fn labeled(label: Str, text: Str) -> Text {
+  rows = wrapping.at_spaces(text, F64(width - label.size), word => F64(word.size))
+  label + rows.join("\n" + " ".repeat(label.size)) + "\n"
+}
+
+pub fn paragraph(text: Str) -> Text { labeled("", text) }
+
+// Returns a line across the screen, with a heading in it.
+pub fn rule(heading: Str) -> Text { "== {heading} ".pad_end(width, '=') + "\n" }
+
+expect labeled("You  ", "Hello.") == "You  Hello.\n"
+expect labeled("Her  ", "a".repeat(70) + " bc de") == "Her  " + "a".repeat(70) + " bc\n     de\n"
+expect rule("7:30").size == 79
