@@ -1,0 +1,55 @@
+// What she tells her sister. She's given only the facts that she heard, so she has no way to bring
+// in a question that you didn't answer or a remark that you didn't take.
+import ./questions { Fact }
+import ./topics { Mood, Topic }
+
+// Returns the facts with one paragraph for each topic, in the order that you first spoke of them.
+pub fn paragraphs(facts: [Fact]) -> List<List<Fact>> {
+  // She adds nothing, and leaves nothing out.
+  claim every paragraph in result {
+    every fact in paragraph { facts.has(fact) }
+  }
+
+  claim every fact in facts {
+    any paragraph in result { paragraph.has(fact) }
+  }
+
+  var topics = List<Topic>()
+  for fact in facts { topics.push_unique(fact.question.topic) }
+  topics.map(topic => facts.filter(fact => fact.question.topic == topic))
+}
+
+pub fn count_of(mood: Mood, facts: [Fact]) -> Size { facts.count(fact => fact.mood() == mood) }
+
+table warmth_of(mood: Mood) -> Int {
+  :charmed   => 2
+  :impressed => 2
+  :puzzled   => 0
+  :alarmed   => -3
+}
+
+// Each remark that answered nothing costs you a point.
+pub fn warmth(facts: [Fact], strays: Size) -> Int {
+  facts.sum(fact => warmth_of(fact.mood())) - strays
+}
+
+const warmth_for_maybe = 6
+const warmth_for_second_date = 14
+
+pub type Verdict = smitten | dazzled | reckless | undecided | frightened | baffled | stranger
+
+pub fn Verdict.is_second_date(self) -> Bool { self is :smitten | :dazzled | :reckless }
+
+pub fn verdict(facts: [Fact], strays: Size) -> Verdict {
+  points = warmth(facts, strays)
+  alarms = count_of(:alarmed, facts)
+  if points >= warmth_for_second_date {
+    if alarms >= 2 { return :reckless }
+    return if count_of(:impressed, facts) > count_of(:charmed, facts) { :dazzled } else { :smitten }
+  }
+
+  if points >= warmth_for_maybe { return :undecided }
+  confusions = count_of(:puzzled, facts) + strays
+  if alarms > 0 and 2 * alarms >= confusions { return :frightened }
+  if confusions >= 2 { :baffled } else { :stranger }
+}

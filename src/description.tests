@@ -1,0 +1,43 @@
+import ./questions { Question }
+import ./remarks { Remark }
+
+fn first_fact(topic: Topic, answer: Remark) -> Fact {
+  Fact { question: Question { topic }, answer }
+}
+
+// Returns this many facts of each mood.
+fn heard(
+  charmed: Size = 0,
+  impressed: Size = 0,
+  puzzled: Size = 0,
+  alarmed: Size = 0,
+) -> List<Fact> {
+  List.filled(charmed, first_fact(:karaoke, :only_twice))
+    + List.filled(impressed, first_fact(:karaoke, :forty_times))
+    + List.filled(puzzled, first_fact(:prison, :only_twice))
+    + List.filled(alarmed, first_fact(:prison, :forty_times))
+}
+
+test "facts on one topic go together, however they were interleaved" {
+  prison = first_fact(:prison, :only_twice)
+  karaoke = first_fact(:karaoke, :just_once)
+  theft = Fact { question: prison.follow_up() else panic("there's more"), answer: :teaspoon }
+  expect paragraphs([prison, karaoke, theft]) == [[prison, theft], [karaoke]]
+}
+
+test "a second date takes fourteen points" {
+  expect verdict(heard(charmed: 7), 0) == :smitten
+  expect verdict(heard(charmed: 7), 1) == :undecided
+  expect verdict(heard(charmed: 3, impressed: 4, puzzled: 5), 0) == :dazzled
+  expect verdict(heard(charmed: 10, alarmed: 2), 0) == :reckless
+  expect verdict(heard(charmed: 9, alarmed: 2), 0) == :undecided
+}
+
+test "under six points, she says what went wrong" {
+  expect verdict(heard(charmed: 3), 0) == :undecided
+  expect verdict(heard(charmed: 3), 1) == :stranger
+  expect verdict(heard(), 0) == :stranger
+  expect verdict(heard(charmed: 4, alarmed: 1), 0) == :frightened
+  expect verdict(heard(puzzled: 2, alarmed: 1), 1) == :baffled
+  expect verdict(heard(), 2) == :baffled
+}
