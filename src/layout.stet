@@ -7,7 +7,13 @@ pub const width = 78
 // rest.
 pub fn labeled(label: Str, text: Str) -> Text {
   rows = wrapping.at_spaces(text, F64(width - label.size), word => F64(word.size))
-  label + rows.join("\n" + " ".repeat(label.size)) + "\n"
+  var lines = ""
+  for index, row in rows {
+    margin = if index == 0 { "{label}" } else { " ".repeat(label.size) }
+    lines += "{margin}{row}".trim_end() + "\n"
+  }
+
+  lines
 }
 
 pub fn paragraph(text: Str) -> Text { labeled("", text) }
@@ -17,4 +23,5 @@ pub fn rule(heading: Str) -> Text { "== {heading} ".pad_end(width, '=') + "\n" }
 
 expect labeled("You  ", "Hello.") == "You  Hello.\n"
 expect labeled("Her  ", "a".repeat(70) + " bc de") == "Her  " + "a".repeat(70) + " bc\n     de\n"
+expect labeled("Her  ", "a\n\nb") == "Her  a\n\n     b\n"
 expect rule("7:30").size == 79

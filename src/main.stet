@@ -4,6 +4,7 @@ import io
 import ./commands
 import ./display
 import ./evening { Evening }
+import ./message
 import ./narration
 
 // A first date, where the things that you might say go round with the sushi.
@@ -48,6 +49,8 @@ fn main() -> u8 {
   var evening = Evening(seed)
   play(edit evening) catch e { return io.report(2, "small-talk: {e}") }
 
+  show(narration.parting(evening))
+  show(message.exchange(evening.talk.facts, evening.talk.strays))
   Console.print("To have this evening again, use --seed {seed}.")
   0
 }

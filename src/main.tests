@@ -40,6 +40,13 @@ test "a line that isn't a move costs no turn" with scenarios {
   })
 }
 
+test "leaving is the same as the end of the input, and she still writes" with scenarios {
+  with_game(() => {
+    expect transcript(1, ["4", "leave", "1"]) == transcript(1, ["4"])
+    expect transcript(1, ["leave"]).contains("Bea   did you even use the list\n")
+  })
+}
+
 test "an evening can be played again from the seed that it prints" with scenarios {
   with_game(() => {
     first = run_command("", input: "1\n4\n").stdout

@@ -6,6 +6,7 @@ import ./layout { labeled, paragraph, rule }
 import ./questions { Fact }
 import ./remarks { Remark }
 import ./topics { Mood }
+import ./wording { nth }
 
 pub fn opening(talk: Conversation) -> Text {
   [first, second] = talk.open else panic("she opens with two questions")
@@ -31,6 +32,17 @@ pub fn turn(played: Turn, evening: Evening) -> Text {
   }
 
   action + next_question(played, evening)
+}
+
+pub fn parting(evening: Evening) -> Text {
+  paragraph(
+    if evening.is_over() {
+      "The belt stops. You both reach for the bill, and both apologise. Outside, she goes for a "
+        + "handshake and you go for a hug, and it ends up as a sort of salute."
+    } else {
+      "You stand up, bow slightly to the belt, and go."
+    }
+  )
 }
 
 fn answer(fact: Fact, is_late: Bool, facts: [Fact]) -> Text {
@@ -59,9 +71,6 @@ fn next_question(played: Turn, evening: Evening) -> Text {
 fn yours(remark: Remark) -> Text { labeled("You   ", "\"{remark.said}.\"") }
 fn hers(speech: Str) -> Text { labeled("Nora  ", "\"{speech}\"") }
 fn aside(text: Str) -> Text { labeled("      ", text) }
-
-// Goes through the lines in turn, so that none is repeated until they've all been used.
-fn nth(lines: [Str], count: Size) -> Text { lines[count % lines.size] }
 
 table mouthful(dish: Dish) -> Str {
   :salmon    => "You eat the salmon nigiri in one go, which is a mistake."

@@ -53,6 +53,9 @@ table readdress_word(word: Str) -> Str {
   else    => word
 }
 
+// Goes through the lines in turn, so that none is repeated until they've all been used.
+pub fn nth(lines: [Str], count: Size) -> Text { lines[count % lines.size] }
+
 fn is_at_sentence_start(text: Str) -> Bool {
   text.is_empty() or [". ", "? ", "! "].any(ending => text.ends_with(ending))
 }

@@ -1,0 +1,112 @@
+// Words her message to her sister, from nothing but what she heard you say.
+import ./description { Verdict, count_of, paragraphs, verdict }
+import ./layout { labeled, rule }
+import ./questions { Fact }
+import ./remarks { Remark }
+import ./topics { Mood }
+import ./wording { nth, uncapitalize }
+
+pub fn exchange(facts: [Fact], strays: [Remark]) -> Text {
+  decision = verdict(facts, strays.size)
+  rule("Later, on the bus")
+    + "\n"
+    + labeled("Bea   ", "well?? what are they like")
+    + "\n"
+    + labeled("Nora  ", message(facts, strays, decision).join("\n\n"))
+    + "\n"
+    + labeled("Bea   ", sisters_reply(facts))
+    + "\n"
+    + rule(if decision.is_second_date() { "There will be a second date" } else { "No second date" })
+    + Mood.all.map(mood => "{mood} {count_of(mood, facts)}").join(", ")
+    + ", answered nothing {strays.size}\n"
+}
+
+// Returns the paragraphs of her message.
+fn message(facts: [Fact], strays: [Remark], decision: Verdict) -> List<Text> {
+  var parts = List<Text>(), moods = List<Mood>()
+  for paragraph in paragraphs(facts) {
+    mood = strongest(paragraph).mood()
+    feeling = nth(feelings(mood), moods.count(other => other == mood))
+    parts.push(paragraph.map(fact => fact.told_to_sister()).join(" ") + " " + feeling)
+    moods.push(mood)
+  }
+
+  if not strays.is_empty() {
+    quotes = strays.map(remark => "\"{remark.said}.\"").join(" ")
+    parts.push("They said, in answer to nothing: {quotes} I keep turning it over.")
+  }
+
+  parts.push(closing(decision))
+  parts
+}
+
+table strength(mood: Mood) -> Int {
+  :alarmed   => 3
+  :puzzled   => 2
+  :impressed => 1
+  :charmed   => 0
+}
+
+// Returns the fact that's hardest to get past, and the latest of those if there are several.
+fn strongest(facts: [Fact]) -> Fact {
+  require not facts.is_empty()
+
+  facts.reversed().min_by(fact => -strength(fact.mood())) else panic("there's a fact")
+}
+
+fn sisters_reply(facts: [Fact]) -> Text {
+  if facts.is_empty() { return "did you even use the list" }
+  "nora. go back to the part where {uncapitalize(strongest(facts).told_to_sister())}"
+}
+
+// This and the lines below are about how she feels. None may say anything new about you.
+table closing(decision: Verdict) -> Str {
+  :smitten    => "I've missed my stop and I don't care. I'm asking them out for Thursday."
+  :dazzled    => "I'm going to have to get some hobbies by Thursday. Can I borrow your good coat?"
+  :reckless   => "I know how it sounds. I do know. I'm free on Thursday and I'm going."
+  :undecided  => "I nearly asked them out again. I had my mouth open. Then the bus came."
+  :frightened => "I'm taking two buses home, and the first goes the wrong way. Can I stay at yours?"
+  :baffled    => "I understood all of the words. I think I'll get a cat."
+  :stranger   => "I wish I had more to tell you. I still feel as if I haven't met them."
+}
+
+fn feelings(mood: Mood) -> [Str] {
+  match mood {
+    :charmed => charmed_feelings
+    :impressed => impressed_feelings
+    :puzzled => puzzled_feelings
+    :alarmed => alarmed_feelings
+  }
+}
+
+const charmed_feelings: [Str] = [
+  "I nearly put my head down on the belt.",
+  "I think that's lovely, actually.",
+  "Don't make that face.",
+  "I keep smiling at the bus driver.",
+  "You'd have melted.",
+]
+
+const impressed_feelings: [Str] = [
+  "And here's me with my library card.",
+  "Your Graham has never done that.",
+  "You can tell Mum that one.",
+  "I mean, imagine.",
+  "I tried to look as if I hear that a lot.",
+]
+
+const puzzled_feelings: [Str] = [
+  "Is that normal? I don't go out much.",
+  "I nodded.",
+  "I've drawn a diagram and it hasn't helped.",
+  "It made more sense at the time.",
+  "No, I don't know either.",
+]
+
+const alarmed_feelings: [Str] = [
+  "Don't tell Mum.",
+  "Please don't look it up.",
+  "I'm typing this very calmly.",
+  "Keep this message, just in case.",
+  "That's when I stopped chewing.",
+]
