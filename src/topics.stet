@@ -24,6 +24,12 @@ pub table Topic | title: Str | script: Script {
   marriage      | "marriage" | marriage_script
   prison        | "prison"   | prison_script
   karaoke       | "karaoke"  | karaoke_script
+  home          | "home"     | home_script
+  selling       | "selling"  | selling_script
+  crying        | "crying"   | crying_script
+  holidays      | "holidays" | holidays_script
+  cooking       | "cooking"  | cooking_script
+  fears         | "fears"    | fears_script
 }
 
 const marriage_script: Script = [
@@ -128,5 +134,215 @@ const karaoke_script: Script = [
     homely: (:charmed, "That's the saddest thing I've ever heard near a prawn."),
     grand: (:impressed, "$4. And I don't suppose anybody thanked you."),
     shady: (:alarmed, "I'd like to go back to not knowing that."),
+  },
+]
+
+const home_script: Script = [
+  Prompt {
+    wants: :person,
+    ask: "Who do you live with?",
+    fact: "They live with $1.",
+    homely: (:charmed, "That's sweet. And rents are terrible."),
+    grand: (:impressed, "$1! Gosh. Do you label your milk?"),
+    shady: (:alarmed, "$1. We could always go to mine. Or to neither."),
+  },
+  Prompt {
+    wants: :place,
+    ask: "Where does $1 sleep?",
+    fact: "$1 sleeps $2.",
+    homely: (:charmed, "$2. Well, as long as there's a blanket."),
+    grand: (:puzzled, "$2. How big is your flat, exactly?"),
+    shady: (:alarmed, "$2. By choice?"),
+  },
+  Prompt {
+    wants: :thing,
+    ask: "What did you and $1 last fall out over?",
+    fact: "They fell out with $1 over $3.",
+    homely: (:charmed, "I'd love to have someone to argue with about $3."),
+    grand: (:puzzled, "$3. With us it was always the thermostat."),
+    shady: (:alarmed, "$3. I think I'd have let that one go."),
+  },
+  Prompt {
+    wants: :duration,
+    ask: "How long did you sulk about $3?",
+    fact: "They sulked $4.",
+    homely: (:charmed, "You can't stay cross, can you? I like that."),
+    grand: (:alarmed, "$4. Remind me never to borrow your pen."),
+    shady: (:puzzled, "$4. Well, something has to break the ice."),
+  },
+]
+
+const selling_script: Script = [
+  Prompt {
+    wants: :thing,
+    ask: "What was the last thing you sold?",
+    fact: "The last thing they sold was $1.",
+    homely: (:puzzled, "$1. Are things as bad as that?"),
+    grand: (:impressed, "$1! Then you're getting the bill."),
+    shady: (:alarmed, "$1. Is that... retail?"),
+  },
+  Prompt {
+    wants: :person,
+    ask: "Who on earth bought $1 from you?",
+    fact: "They sold $1 to $2.",
+    homely: (:charmed, "That's how I sold all my raffle tickets."),
+    grand: (:impressed, "$2! You must have a very good lanyard."),
+    shady: (:alarmed, "Yes. That's who I was afraid it would be."),
+  },
+  Prompt {
+    wants: :place,
+    ask: "Where did you meet $2 for the handover?",
+    fact: "The handover took place $3.",
+    homely: (:charmed, "The personal touch. You don't get that online."),
+    grand: (:impressed, "$3! My last work trip was to Kettering."),
+    shady: (:alarmed, "$3. I don't suppose there was a receipt."),
+  },
+  Prompt {
+    wants: :reason,
+    ask: "Why did you part with $1?",
+    fact: "They made the sale $4.",
+    homely: (:charmed, "$4. Oh, I want to go and buy it back for you."),
+    grand: (:puzzled, "$4. Most people just need the cupboard space."),
+    shady: (:impressed, "That's the most honest thing anyone in sales has ever told me."),
+  },
+]
+
+const crying_script: Script = [
+  Prompt {
+    wants: :time,
+    ask: "When did you last cry?",
+    fact: "They last cried $1.",
+    homely: (:charmed, "$1. Oh, me too. Quietly, in a cardigan."),
+    grand: (:puzzled, "$1. Well, it was a big day. I only had it on the radio."),
+    shady: (:charmed, "$1? And you still came out. Have a napkin."),
+  },
+  Prompt {
+    wants: :reason,
+    ask: "Why were you crying $1?",
+    fact: "They were crying $2.",
+    homely: (:charmed, "$2. Oh, now you'll set me off."),
+    grand: (:puzzled, "$2. That's a lot to put on one face."),
+    shady: (:alarmed, "You can do it on purpose?"),
+  },
+  Prompt {
+    wants: :person,
+    ask: "Who came to dry your tears?",
+    fact: "They were comforted by $3.",
+    homely: (:charmed, "Good. That's what family is for."),
+    grand: (:impressed, "$3! Is that a service anyone can use?"),
+    shady: (:puzzled, "$3. Well, there's a soft side to everybody."),
+  },
+  Prompt {
+    wants: :thing,
+    ask: "What did $3 give you, to cheer you up?",
+    fact: "$3 cheered them up with $4.",
+    homely: (:charmed, "$4 would work on me. Just so you know."),
+    grand: (:impressed, "$4! I should cry more."),
+    shady: (:alarmed, "$4. And that cheered you up."),
+  },
+]
+
+const holidays_script: Script = [
+  Prompt {
+    wants: :place,
+    ask: "Where did you spend your last holiday?",
+    fact: "They spent their last holiday $1.",
+    homely: (:charmed, "$1. No airports. That's my dream, actually."),
+    grand: (:impressed, "$1! I went to Tenby. It was shut."),
+    shady: (:alarmed, "$1. Was it a package?"),
+  },
+  Prompt {
+    wants: :duration,
+    ask: "How long did you stay $1?",
+    fact: "They stayed there $2.",
+    homely: (:puzzled, "$2. Hardly worth unpacking."),
+    grand: (:impressed, "$2! Your manager must be very understanding."),
+    shady: (:alarmed, "Most places just have a checkout time."),
+  },
+  Prompt {
+    wants: :thing,
+    ask: "What did you bring back as a souvenir?",
+    fact: "They came home with $3.",
+    homely: (:charmed, "$3. I'd have picked exactly that."),
+    grand: (:impressed, "$3! As hand luggage?"),
+    shady: (:alarmed, "$3. I usually get fudge."),
+  },
+  Prompt {
+    wants: :times,
+    ask: "How many times have you been stopped at customs?",
+    fact: "They have been stopped at customs $4.",
+    homely: (:charmed, "You do have an innocent face. I've been looking at it."),
+    grand: (:puzzled, "$4. They must be almost like friends by now."),
+    shady: (:alarmed, "$4. I think we'd go through separately."),
+  },
+]
+
+const cooking_script: Script = [
+  Prompt {
+    wants: :thing,
+    ask: "What was the last thing you put in the oven?",
+    fact: "The last thing they put in the oven was $1.",
+    homely: (:puzzled, "$1. On a low heat, I hope."),
+    grand: (:impressed, "$1! Mine barely takes a pizza."),
+    shady: (:alarmed, "$1. That isn't cooking, that's disposal."),
+  },
+  Prompt {
+    wants: :duration,
+    ask: "How long did you bake $1?",
+    fact: "They baked it $2.",
+    homely: (:charmed, "$2. I can never wait either."),
+    grand: (:puzzled, "$2. It must have been falling off the bone."),
+    shady: (:alarmed, "$2. Most people use a timer."),
+  },
+  Prompt {
+    wants: :person,
+    ask: "Who did you serve $1 to?",
+    fact: "They served it to $3.",
+    homely: (:charmed, "Family will always say it's nice. I'd have said it was nice."),
+    grand: (:impressed, "$3! And I'm scared to do toast for the plumber."),
+    shady: (:impressed, "$3. Good. That'll have sent a message."),
+  },
+  Prompt {
+    wants: :reason,
+    ask: "Why would you do that to $3?",
+    fact: "They cooked for $3 $4.",
+    homely: (:charmed, "That's the only ingredient that matters. That and butter."),
+    grand: (:puzzled, "$4. That's never in the recipe, is it?"),
+    shady: (:alarmed, "$4. I'll do the cooking, if it comes to it."),
+  },
+]
+
+const fears_script: Script = [
+  Prompt {
+    wants: :thing,
+    ask: "What are you most afraid of?",
+    fact: "Their greatest fear is $1.",
+    homely: (:charmed, "If $1 comes round on the belt, I'll deal with it."),
+    grand: (:puzzled, "$1. That must be fairly easy to avoid."),
+    shady: (:impressed, "$1. That's extremely sensible. Mine's moths."),
+  },
+  Prompt {
+    wants: :time,
+    ask: "When did you first become afraid of $1?",
+    fact: "The fear began $2.",
+    homely: (:charmed, "$2. It's always just as you've relaxed, isn't it?"),
+    grand: (:puzzled, "You'd think you'd have had other things on your mind."),
+    shady: (:alarmed, "$2. I feel there's a part of this story that you're leaving out."),
+  },
+  Prompt {
+    wants: :place,
+    ask: "Where do you go to hide from $1?",
+    fact: "When it gets bad, they hide $3.",
+    homely: (:charmed, "$3. Is there room for two? Sorry. Ignore that."),
+    grand: (:impressed, "$3! I use the stationery cupboard."),
+    shady: (:puzzled, "$3. And that's the less frightening option."),
+  },
+  Prompt {
+    wants: :times,
+    ask: "How many times has the fire brigade had to coax you out?",
+    fact: "The fire brigade has had to coax them out $4.",
+    homely: (:charmed, "That's what they're there for. With me it was a cat flap."),
+    grand: (:puzzled, "$4. You must be in the calendar by now."),
+    shady: (:alarmed, "$4. And the other times, who came?"),
   },
 ]
