@@ -20,16 +20,21 @@ pub data Prompt {
 // Each prompt follows up the answer to the one before it.
 pub type Script = [Prompt; questions_per_topic]
 
-pub table Topic | title: Str | script: Script {
-  marriage      | "marriage" | marriage_script
-  prison        | "prison"   | prison_script
-  karaoke       | "karaoke"  | karaoke_script
-  home          | "home"     | home_script
-  selling       | "selling"  | selling_script
-  crying        | "crying"   | crying_script
-  holidays      | "holidays" | holidays_script
-  cooking       | "cooking"  | cooking_script
-  fears         | "fears"    | fears_script
+pub table Topic | script: Script {
+  marriage      | marriage_script
+  prison        | prison_script
+  karaoke       | karaoke_script
+  home          | home_script
+  selling       | selling_script
+  crying        | crying_script
+  holidays      | holidays_script
+  cooking       | cooking_script
+  fears         | fears_script
+  coat          | coat_script
+  waiting       | waiting_script
+  scar          | scar_script
+  dancing       | dancing_script
+  work          | work_script
 }
 
 const marriage_script: Script = [
@@ -344,5 +349,180 @@ const fears_script: Script = [
     homely: (:charmed, "That's what they're there for. With me it was a cat flap."),
     grand: (:puzzled, "$4. You must be in the calendar by now."),
     shady: (:alarmed, "$4. And the other times, who came?"),
+  },
+]
+
+const coat_script: Script = [
+  Prompt {
+    wants: :reason,
+    ask: "Why have you kept your coat on?",
+    fact: "They kept their coat on $1.",
+    homely: (:charmed, "$1. Oh. Keep it on, then. It's a nice coat."),
+    grand: (:puzzled, "$1. I thought it might be the air conditioning."),
+    shady: (:alarmed, "$1. I'll stop asking about the coat. No, I won't."),
+  },
+  Prompt {
+    wants: :thing,
+    ask: "What have you got under that coat?",
+    fact: "Under the coat they had $2.",
+    homely: (:charmed, "$2! You came prepared. I brought a spare sock."),
+    grand: (:impressed, "$2! It's very well cut. You'd never know."),
+    shady: (:alarmed, "Please do the buttons back up."),
+  },
+  Prompt {
+    wants: :place,
+    ask: "Where did you get $2?",
+    fact: "They got it $3.",
+    homely: (:puzzled, "$3. It's amazing what turns up."),
+    grand: (:impressed, "$3! I didn't even know there was a gift shop."),
+    shady: (:alarmed, "$3. And does anybody know that you've got it?"),
+  },
+  Prompt {
+    wants: :person,
+    ask: "Who are you going to give $2 to?",
+    fact: "It's a present for $4.",
+    homely: (:charmed, "That's thoughtful. I did wonder for a moment if it was for me."),
+    grand: (:impressed, "Well, what else do you get $4?"),
+    shady: (:puzzled, "$4. Yes. I think that's for the best."),
+  },
+]
+
+const waiting_script: Script = [
+  Prompt {
+    wants: :duration,
+    ask: "How long were you waiting for me outside?",
+    fact: "They waited for me outside $1.",
+    homely: (:charmed, "$1. And you didn't leave. People usually leave."),
+    grand: (:alarmed, "$1. We only matched on Sunday."),
+    shady: (:puzzled, "$1. I did wonder what was going on out there."),
+  },
+  Prompt {
+    wants: :times,
+    ask: "How many times did you nearly go home, before I came?",
+    fact: "They nearly went home $2.",
+    homely: (:charmed, "That's all right. I got off the bus and back on again."),
+    grand: (:charmed, "$2. And you came back every time."),
+    shady: (:puzzled, "$2. That's a very complicated way to be nervous."),
+  },
+  Prompt {
+    wants: :reason,
+    ask: "Why did you go through with meeting me?",
+    fact: "They went through with it $3.",
+    homely: (:charmed, "$3. Oh. I'm going to look at this radish for a bit."),
+    grand: (:puzzled, "$3. That's a lot of pressure for a Tuesday."),
+    shady: (:alarmed, "$3. I'd hoped it was my photo."),
+  },
+  Prompt {
+    wants: :time,
+    ask: "When did you know that you wanted to meet me?",
+    fact: "They knew that they wanted to meet me $4.",
+    homely: (:charmed, "$4. And I was probably only doing the ironing."),
+    grand: (:impressed, "$4. With all that going on, you thought of me."),
+    shady: (:alarmed, "$4. I'd rather not be connected with that, if anybody asks."),
+  },
+]
+
+const scar_script: Script = [
+  Prompt {
+    wants: :place,
+    ask: "Where were you, the day you got that little scar?",
+    fact: "They got their scar $1.",
+    homely: (:charmed, "$1. That's where most accidents happen. I've got a leaflet."),
+    grand: (:impressed, "$1! Mine's from a tin of peaches."),
+    shady: (:impressed, "$1. I'm a bit ashamed of how much I like that."),
+  },
+  Prompt {
+    wants: :person,
+    ask: "Who gave you the scar?",
+    fact: "The scar was the work of $2.",
+    homely: (:alarmed, "$2. And you're still in touch?"),
+    grand: (:impressed, "$2! You should have had it signed."),
+    shady: (:charmed, "$2? You poor thing. You never stood a chance."),
+  },
+  Prompt {
+    wants: :thing,
+    ask: "What did you fight off $2 with?",
+    fact: "They fought back with $3.",
+    homely: (:impressed, "With $3? That's the bravest thing I've ever heard."),
+    grand: (:puzzled, "$3. You just had that to hand."),
+    shady: (:alarmed, "$3. I think I've changed sides."),
+  },
+  Prompt {
+    wants: :time,
+    ask: "When did you make peace with $2?",
+    fact: "They made peace with $2 $4.",
+    homely: (:charmed, "$4. Life's too short, isn't it?"),
+    grand: (:impressed, "In front of everybody. That takes a big person."),
+    shady: (:puzzled, "$4. Nothing brings people together like a crisis."),
+  },
+]
+
+const dancing_script: Script = [
+  Prompt {
+    wants: :time,
+    ask: "When did you last dance?",
+    fact: "They last danced $1.",
+    homely: (:charmed, "$1. I do it in the kitchen, with the blind down."),
+    grand: (:impressed, "$1! I think I saw you on the news."),
+    shady: (:alarmed, "$1. That seems an odd moment to feel like it."),
+  },
+  Prompt {
+    wants: :reason,
+    ask: "Why were you dancing $1?",
+    fact: "They were dancing $2.",
+    homely: (:charmed, "$2. That's a good reason. I mostly do it for warmth."),
+    grand: (:impressed, "$2! And did it work? No, it must have."),
+    shady: (:alarmed, "$2. I can picture the sort of dance."),
+  },
+  Prompt {
+    wants: :duration,
+    ask: "How long did you keep dancing?",
+    fact: "They kept it up $3.",
+    homely: (:charmed, "That's about my limit too. We could sit down together."),
+    grand: (:impressed, "$3! Your poor knees. Your magnificent knees."),
+    shady: (:puzzled, "$3. So it did get a response."),
+  },
+  Prompt {
+    wants: :times,
+    ask: "How many times have you been asked to leave a dance floor?",
+    fact: "They have been asked to leave a dance floor $4.",
+    homely: (:charmed, "I'd have left with you. I'd have got the coats."),
+    grand: (:puzzled, "$4. At some point it becomes a tour."),
+    shady: (:alarmed, "$4. Perhaps we'd just go for a walk."),
+  },
+]
+
+const work_script: Script = [
+  Prompt {
+    wants: :reason,
+    ask: "Why did you leave your last job?",
+    fact: "They left their last job $1.",
+    homely: (:charmed, "$1. I'd never dare. I've been at the library since work experience."),
+    grand: (:impressed, "$1! I hope you put that in the email."),
+    shady: (:alarmed, "$1. Do they give you a reference for that?"),
+  },
+  Prompt {
+    wants: :time,
+    ask: "When did you hand in your notice?",
+    fact: "They handed in their notice $2.",
+    homely: (:puzzled, "$2. Was anybody even in?"),
+    grand: (:impressed, "$2! You do know how to make an exit."),
+    shady: (:alarmed, "$2. That does look a bit like running away."),
+  },
+  Prompt {
+    wants: :thing,
+    ask: "What did you get as a leaving present?",
+    fact: "Their leaving present was $3.",
+    homely: (:charmed, "$3. They really knew you, didn't they?"),
+    grand: (:impressed, "$3! They were either very sad or very glad."),
+    shady: (:puzzled, "$3. We usually do a voucher."),
+  },
+  Prompt {
+    wants: :person,
+    ask: "Who has your old job now?",
+    fact: "Their old job went to $4.",
+    homely: (:puzzled, "$4. That must make Sunday lunch tense."),
+    grand: (:impressed, "$4. So that's what it took to replace you."),
+    shady: (:charmed, "$4? I bet they miss you."),
   },
 ]
