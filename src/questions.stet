@@ -11,17 +11,14 @@ fn Question.prompt(self) -> Prompt { @topic.script[@earlier.size] }
 
 pub fn Question.wants(self) -> Kind { @prompt().wants }
 
-pub fn Question.text(self) -> Text { fill(@prompt().ask, @earlier, :you) }
+pub fn Question.text(self) -> Text { fill(@prompt().ask, @earlier, none, :you) }
 
 pub data Fact { question: Question, answer: Remark }
-
-// Returns your answers on this topic, up to and including this one.
-fn Fact.answers(self) -> List<Remark> { @question.earlier + [@answer] }
 
 // Returns the question with which she pursues this fact, unless its topic has run out.
 pub fn Fact.follow_up(self) -> Question? {
   if @question.earlier.size + 1 == questions_per_topic { return none }
-  Question { topic: @question.topic, earlier: @answers() }
+  Question { topic: @question.topic, earlier: @question.earlier + [@answer] }
 }
 
 fn Fact.reaction(self) -> Reaction {
@@ -35,8 +32,12 @@ fn Fact.reaction(self) -> Reaction {
 
 pub fn Fact.mood(self) -> Mood { @reaction().0 }
 
-pub fn Fact.reply(self) -> Text { fill(@reaction().1, @answers(), :you) }
+pub fn Fact.reply(self) -> Text { fill(@reaction().1, @question.earlier, @answer, :you) }
 
-pub fn Fact.told_to_you(self) -> Text { fill(readdress(@question.prompt().fact), @answers(), :you) }
+pub fn Fact.told_to_you(self) -> Text {
+  fill(readdress(@question.prompt().fact), @question.earlier, @answer, :you)
+}
 
-pub fn Fact.told_to_sister(self) -> Text { fill(@question.prompt().fact, @answers(), :sister) }
+pub fn Fact.told_to_sister(self) -> Text {
+  fill(@question.prompt().fact, @question.earlier, @answer, :sister)
+}

@@ -56,7 +56,7 @@ test "every answer to every question makes whole sentences, and the fact has the
 
       expect fact.told_to_sister()
         .lower_ascii()
-        .contains(fill("$1", [answer], :sister).lower_ascii())
+        .contains(fill("$1", [], answer, :sister).lower_ascii())
       words = fact.told_to_you().lower_ascii().split_in(ascii_set(" ,.'"))
       expect not words.any(word => word is "they" | "them" | "their" | "i" | "me" | "my")
     }

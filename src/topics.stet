@@ -49,7 +49,7 @@ const marriage_script: Script = [
   Prompt {
     wants: :place,
     ask: "Where did you last get married?",
-    fact: "They last got married $2.",
+    fact: "The latest wedding was $2.",
     homely: (:charmed, "I've always thought small weddings were the nicest."),
     grand: (:impressed, "$2! My cousin only had a marquee."),
     shady: (:puzzled, "$2. I suppose it saves on flowers."),
@@ -92,7 +92,7 @@ const prison_script: Script = [
   Prompt {
     wants: :person,
     ask: "Who did you share a cell with?",
-    fact: "They shared a cell with $3.",
+    fact: "Their cellmate was $3.",
     homely: (:charmed, "It's nice when a family does things together."),
     grand: (:impressed, "You do meet people, don't you? I only meet people from Accounts."),
     shady: (:puzzled, "$3. Yes. I suppose it was only a matter of time."),
@@ -100,7 +100,7 @@ const prison_script: Script = [
   Prompt {
     wants: :time,
     ask: "When did you and $3 get out of prison?",
-    fact: "They got out $4, and so did $3.",
+    fact: "They and $3 got out $4.",
     homely: (:charmed, "$4. I hope somebody met you with a flask."),
     grand: (:impressed, "While everyone was looking the other way. That's clever."),
     shady: (:alarmed, "$4. Is that why you wanted the seat facing the door?"),
@@ -127,7 +127,7 @@ const karaoke_script: Script = [
   Prompt {
     wants: :duration,
     ask: "How long did you and $2 hold the last note?",
-    fact: "They held the last note $3.",
+    fact: "The last note was held $3.",
     homely: (:impressed, "You must have enormous lungs. Sorry. That was forward."),
     grand: (:alarmed, "$3. Did nobody think to unplug something?"),
     shady: (:puzzled, "$3. Some audiences just aren't ready."),
@@ -162,7 +162,7 @@ const home_script: Script = [
   Prompt {
     wants: :thing,
     ask: "What did you and $1 last fall out over?",
-    fact: "They fell out with $1 over $3.",
+    fact: "There was a row with $1 over $3.",
     homely: (:charmed, "I'd love to have someone to argue with about $3."),
     grand: (:puzzled, "$3. With us it was always the thermostat."),
     shady: (:alarmed, "$3. I think I'd have let that one go."),
@@ -170,7 +170,7 @@ const home_script: Script = [
   Prompt {
     wants: :duration,
     ask: "How long did you sulk about $3?",
-    fact: "They sulked $4.",
+    fact: "Afterwards they sulked $4.",
     homely: (:charmed, "You can't stay cross, can you? I like that."),
     grand: (:alarmed, "$4. Remind me never to borrow your pen."),
     shady: (:puzzled, "$4. Well, something has to break the ice."),
@@ -189,7 +189,7 @@ const selling_script: Script = [
   Prompt {
     wants: :person,
     ask: "Who on earth bought $1 from you?",
-    fact: "They sold $1 to $2.",
+    fact: "The buyer was $2.",
     homely: (:charmed, "That's how I sold all my raffle tickets."),
     grand: (:impressed, "$2! You must have a very good lanyard."),
     shady: (:alarmed, "Yes. That's who I was afraid it would be."),
@@ -205,7 +205,7 @@ const selling_script: Script = [
   Prompt {
     wants: :reason,
     ask: "Why did you part with $1?",
-    fact: "They made the sale $4.",
+    fact: "They parted with $1 $4.",
     homely: (:charmed, "$4. Oh, I want to go and buy it back for you."),
     grand: (:puzzled, "$4. Most people just need the cupboard space."),
     shady: (:impressed, "That's the most honest thing anyone in sales has ever told me."),
@@ -224,7 +224,7 @@ const crying_script: Script = [
   Prompt {
     wants: :reason,
     ask: "Why were you crying $1?",
-    fact: "They were crying $2.",
+    fact: "Apparently they were crying $2.",
     homely: (:charmed, "$2. Oh, now you'll set me off."),
     grand: (:puzzled, "$2. That's a lot to put on one face."),
     shady: (:alarmed, "You can do it on purpose?"),
@@ -232,7 +232,7 @@ const crying_script: Script = [
   Prompt {
     wants: :person,
     ask: "Who came to dry your tears?",
-    fact: "They were comforted by $3.",
+    fact: "Their tears were dried by $3.",
     homely: (:charmed, "Good. That's what family is for."),
     grand: (:impressed, "$3! Is that a service anyone can use?"),
     shady: (:puzzled, "$3. Well, there's a soft side to everybody."),
@@ -240,7 +240,7 @@ const crying_script: Script = [
   Prompt {
     wants: :thing,
     ask: "What did $3 give you, to cheer you up?",
-    fact: "$3 cheered them up with $4.",
+    fact: "What finally cheered them up was $4.",
     homely: (:charmed, "$4 would work on me. Just so you know."),
     grand: (:impressed, "$4! I should cry more."),
     shady: (:alarmed, "$4. And that cheered you up."),
@@ -267,7 +267,7 @@ const holidays_script: Script = [
   Prompt {
     wants: :thing,
     ask: "What did you bring back as a souvenir?",
-    fact: "They came home with $3.",
+    fact: "Their souvenir was $3.",
     homely: (:charmed, "$3. I'd have picked exactly that."),
     grand: (:impressed, "$3! As hand luggage?"),
     shady: (:alarmed, "$3. I usually get fudge."),
@@ -275,7 +275,7 @@ const holidays_script: Script = [
   Prompt {
     wants: :times,
     ask: "How many times have you been stopped at customs?",
-    fact: "They have been stopped at customs $4.",
+    fact: "Customs have stopped them $4.",
     homely: (:charmed, "You do have an innocent face. I've been looking at it."),
     grand: (:puzzled, "$4. They must be almost like friends by now."),
     shady: (:alarmed, "$4. I think we'd go through separately."),
@@ -294,7 +294,7 @@ const cooking_script: Script = [
   Prompt {
     wants: :duration,
     ask: "How long did you bake $1?",
-    fact: "They baked it $2.",
+    fact: "It baked $2.",
     homely: (:charmed, "$2. I can never wait either."),
     grand: (:puzzled, "$2. It must have been falling off the bone."),
     shady: (:alarmed, "$2. Most people use a timer."),
@@ -302,7 +302,7 @@ const cooking_script: Script = [
   Prompt {
     wants: :person,
     ask: "Who did you serve $1 to?",
-    fact: "They served it to $3.",
+    fact: "Then they served it to $3.",
     homely: (:charmed, "Family will always say it's nice. I'd have said it was nice."),
     grand: (:impressed, "$3! And I'm scared to do toast for the plumber."),
     shady: (:impressed, "$3. Good. That'll have sent a message."),
@@ -310,7 +310,7 @@ const cooking_script: Script = [
   Prompt {
     wants: :reason,
     ask: "Why would you do that to $3?",
-    fact: "They cooked for $3 $4.",
+    fact: "They did this $4.",
     homely: (:charmed, "That's the only ingredient that matters. That and butter."),
     grand: (:puzzled, "$4. That's never in the recipe, is it?"),
     shady: (:alarmed, "$4. I'll do the cooking, if it comes to it."),
@@ -372,7 +372,7 @@ const coat_script: Script = [
   Prompt {
     wants: :place,
     ask: "Where did you get $2?",
-    fact: "They got it $3.",
+    fact: "They came by $2 $3.",
     homely: (:puzzled, "$3. It's amazing what turns up."),
     grand: (:impressed, "$3! I didn't even know there was a gift shop."),
     shady: (:alarmed, "$3. And does anybody know that you've got it?"),
@@ -380,7 +380,7 @@ const coat_script: Script = [
   Prompt {
     wants: :person,
     ask: "Who are you going to give $2 to?",
-    fact: "It's a present for $4.",
+    fact: "$2 is a present for $4.",
     homely: (:charmed, "That's thoughtful. I did wonder for a moment if it was for me."),
     grand: (:impressed, "Well, what else do you get $4?"),
     shady: (:puzzled, "$4. Yes. I think that's for the best."),
@@ -407,7 +407,7 @@ const waiting_script: Script = [
   Prompt {
     wants: :reason,
     ask: "Why did you go through with meeting me?",
-    fact: "They went through with it $3.",
+    fact: "In the end they stayed $3.",
     homely: (:charmed, "$3. Oh. I'm going to look at this radish for a bit."),
     grand: (:puzzled, "$3. That's a lot of pressure for a Tuesday."),
     shady: (:alarmed, "$3. I'd hoped it was my photo."),
@@ -434,7 +434,7 @@ const scar_script: Script = [
   Prompt {
     wants: :person,
     ask: "Who gave you the scar?",
-    fact: "The scar was the work of $2.",
+    fact: "It was the work of $2.",
     homely: (:alarmed, "$2. And you're still in touch?"),
     grand: (:impressed, "$2! You should have had it signed."),
     shady: (:charmed, "$2? You poor thing. You never stood a chance."),
@@ -450,7 +450,7 @@ const scar_script: Script = [
   Prompt {
     wants: :time,
     ask: "When did you make peace with $2?",
-    fact: "They made peace with $2 $4.",
+    fact: "Peace was made with $2 $4.",
     homely: (:charmed, "$4. Life's too short, isn't it?"),
     grand: (:impressed, "In front of everybody. That takes a big person."),
     shady: (:puzzled, "$4. Nothing brings people together like a crisis."),
@@ -469,7 +469,7 @@ const dancing_script: Script = [
   Prompt {
     wants: :reason,
     ask: "Why were you dancing $1?",
-    fact: "They were dancing $2.",
+    fact: "It turns out that they were dancing $2.",
     homely: (:charmed, "$2. That's a good reason. I mostly do it for warmth."),
     grand: (:impressed, "$2! And did it work? No, it must have."),
     shady: (:alarmed, "$2. I can picture the sort of dance."),
@@ -477,7 +477,7 @@ const dancing_script: Script = [
   Prompt {
     wants: :duration,
     ask: "How long did you keep dancing?",
-    fact: "They kept it up $3.",
+    fact: "The dance went on $3.",
     homely: (:charmed, "That's about my limit too. We could sit down together."),
     grand: (:impressed, "$3! Your poor knees. Your magnificent knees."),
     shady: (:puzzled, "$3. So it did get a response."),
@@ -504,7 +504,7 @@ const work_script: Script = [
   Prompt {
     wants: :time,
     ask: "When did you hand in your notice?",
-    fact: "They handed in their notice $2.",
+    fact: "Their notice went in $2.",
     homely: (:puzzled, "$2. Was anybody even in?"),
     grand: (:impressed, "$2! You do know how to make an exit."),
     shady: (:alarmed, "$2. That does look a bit like running away."),
@@ -512,7 +512,7 @@ const work_script: Script = [
   Prompt {
     wants: :thing,
     ask: "What did you get as a leaving present?",
-    fact: "Their leaving present was $3.",
+    fact: "As a leaving present they got $3.",
     homely: (:charmed, "$3. They really knew you, didn't they?"),
     grand: (:impressed, "$3! They were either very sad or very glad."),
     shady: (:puzzled, "$3. We usually do a voucher."),
@@ -520,7 +520,7 @@ const work_script: Script = [
   Prompt {
     wants: :person,
     ask: "Who has your old job now?",
-    fact: "Their old job went to $4.",
+    fact: "The job has since gone to $4.",
     homely: (:puzzled, "$4. That must make Sunday lunch tense."),
     grand: (:impressed, "$4. So that's what it took to replace you."),
     shady: (:charmed, "$4? I bet they miss you."),

@@ -4,8 +4,9 @@ import ./remarks { Remark }
 // Who she's talking to. To her sister, you are "they".
 pub type Listener = you | sister
 
-// Replaces $1, $2 and so on with the first answer, the second answer and so on.
-pub fn fill(template: Str, answers: [Remark], listener: Listener) -> Text {
+// Replaces $1, $2 and so on with the first answer, the second answer and so on. `latest` is the
+// answer that she has just heard, if any, which comes after the `earlier` ones.
+pub fn fill(template: Str, earlier: [Remark], latest: Remark?, listener: Listener) -> Text {
   var text = ""
   for index, piece in template.split('$').list() {
     if index == 0 {
@@ -14,7 +15,12 @@ pub fn fill(template: Str, answers: [Remark], listener: Listener) -> Text {
     }
 
     number = piece[..1].to_int() else panic("a $ in a template is followed by a digit")
-    phrase = retell(answers[number - 1], listener)
+    phrase = if number <= earlier.size {
+      as_known(retell(earlier[number - 1], listener))
+    } else {
+      retell(latest else panic("a template mentions only answers that have been given"), listener)
+    }
+
     text.add(if is_at_sentence_start(text) { capitalize(phrase) } else { phrase })
     text.add(piece[1..])
   }
@@ -38,6 +44,12 @@ fn retell(remark: Remark, listener: Listener) -> Text {
       else => word
     })
     .join(" ")
+}
+
+// Once it has been mentioned, "a goose" is "the goose".
+fn as_known(phrase: Str) -> Text {
+  noun = phrase.strip_prefix("a ") else phrase.strip_prefix("an ") else return phrase
+  "the {noun}"
 }
 
 // Turns a sentence that she'd write to her sister into one that the narrator says to you.
@@ -65,19 +77,24 @@ fn capitalize(text: Str) -> Text { text[..1].upper_ascii() + text[1..] }
 pub fn uncapitalize(text: Str) -> Text { text[..1].lower_ascii() + text[1..] }
 
 test "a remark takes the listener's pronouns" {
-  expect fill("Ask $1.", [:mother], :you) == "Ask your mother."
-  expect fill("Ask $1.", [:mother], :sister) == "Ask their mother."
-  expect fill("All $1?", [:lonely], :you) == "All because you were lonely?"
-  expect fill("All $1.", [:alibi], :sister) == "All because they needed an alibi."
+  expect fill("Ask $1.", [], :mother, :you) == "Ask your mother."
+  expect fill("Ask $1.", [], :mother, :sister) == "Ask their mother."
+  expect fill("All $1?", [], :lonely, :you) == "All because you were lonely?"
+  expect fill("All $1.", [], :alibi, :sister) == "All because they needed an alibi."
 }
 
 test "a remark has a capital only at the start of a sentence, or in a name" {
-  expect fill("$2! With $1? $2.", [:keith, :monte_carlo], :you)
+  expect fill("$2! With $1? $2.", [:keith], :monte_carlo, :you)
     == "In Monte Carlo! With your uncle Keith? In Monte Carlo."
 }
 
+test "something that's mentioned again takes the" {
+  expect fill("$1 had $2.", [:archbishop], :crowbar, :you) == "The archbishop had a crowbar."
+  expect fill("Why $1, $2?", [:crowbar, :picnic], none, :you) == "Why the crowbar, at a picnic?"
+}
+
 test "she never repeats a remark in the first person" {
-  text = fill("$1", [each(Remark.all)], each(Listener.all))
+  text = fill("$1", [], each(Remark.all), each(Listener.all))
   expect not text.words().any(word => word is "I" | "me" | "my" | "My")
 }
 
