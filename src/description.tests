@@ -1,3 +1,5 @@
+import ./belt { reach }
+import ./evening { Evening, Move }
 import ./questions { Question }
 import ./remarks { Remark }
 
@@ -40,4 +42,29 @@ test "under six points, she says what went wrong" {
   expect verdict(heard(charmed: 4, alarmed: 1), 0) == :frightened
   expect verdict(heard(puzzled: 2, alarmed: 1), 1) == :baffled
   expect verdict(heard(), 2) == :baffled
+}
+
+// Plays an evening by always giving the answer that she'd like best, or else waiting.
+fn tactful_evening(seed: u64) -> Evening {
+  var evening = Evening(seed)
+  while not evening.is_over() {
+    var best = Move.wait, best_warmth = -1
+    for position in 0..reach {
+      var trial = copy evening
+      if trial.play(:pick_up(position)).action is :answered(fact, _)
+          and warmth_of(fact.mood()) > best_warmth {
+        best = :pick_up(position)
+        best_warmth = warmth_of(fact.mood())
+      }
+    }
+
+    _ = evening.play(best)
+  }
+
+  evening
+}
+
+test "tact earns a second date on each of the first hundred evenings" {
+  talk = tactful_evening(u64(each(0..100))).talk
+  expect verdict(talk.facts, talk.strays.size).is_second_date()
 }

@@ -58,6 +58,14 @@ pub fn Evening.play(edit self, move: Move) -> Turn {
       or @belt.plates[(at + belt_size - stride) % belt_size] == (old @belt.plates)[at]
   }
 
+  // The gap is filled with a remark that has never been served, and none goes back to the kitchen.
+  claim if move is :pick_up(position) {
+    @belt.plates[(position + belt_size - stride) % belt_size] is :remark(fresh)
+      and (old @belt.unserved).has(fresh)
+  }
+
+  claim every remark in @belt.unserved { (old @belt.unserved).has(remark) }
+
   // What you say answers the latest question that it can. She remembers that, and follows it up.
   claim every at in 0..(old @talk.open).size {
     if spoken(old @belt, move) is some(remark) and is_latest_fit(old @talk.open, at, remark) {

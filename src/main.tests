@@ -1,5 +1,5 @@
 // These tests run the real main on a simulated machine.
-import server/scenarios { run_command, start_command }
+import server/scenarios { becomes_true, run_command, start_command }
 
 fn with_game(scene: fn()) { scenarios.run(main, autostart: false, scene) }
 
@@ -37,6 +37,44 @@ test "a line that isn't a move costs no turn" with scenarios {
     expect transcript(1, ["7", "2", "hello", "0", "5"]).replace(complaint, "")
       == transcript(1, ["2", "5"])
     expect not transcript(1, ["help", "questions", "x"]).contains("19 turns left")
+  })
+}
+
+test "each line is answered before the next is typed" with scenarios {
+  with_game(() => {
+    game = start_command("--seed 7", has_terminal: true)
+    expect becomes_true(1s, () => game.terminal_output().contains("Coming round:"))
+    game.type_text("wait\n")
+    expect becomes_true(1s, () => game.terminal_output().contains("When did you last dance?"))
+    game.type_text("leave\n")
+    expect game.wait_for_exit(1s) == 0
+  })
+}
+
+test "a remark that waits its turn means something else" with scenarios {
+  with_game(() => {
+    expect transcript(7, ["", "only twice"]).contains("Nora  They have been to prison only twice.")
+
+    dancing = ["", "during the eclipse", "to make my dad proud", "until the police came"]
+    expect transcript(7, dancing + ["salmon nigiri", "cucumber roll", "only twice"])
+      .contains("Nora is charmed. You have been asked to leave a dance floor only\n      twice.")
+  })
+}
+
+test "old questions drop off the screen, but can be listed" with scenarios {
+  with_game(() => {
+    screens =
+      transcript(7, ["", "", "", "questions"]).split_text("Still open, latest first:").list()
+    [.., shown, listed] = screens else panic("too few")
+    expect shown.count("  - ") == 4 and shown.contains("and 1 from earlier")
+    expect not shown.contains("you sold?")
+    expect listed.count("  - ") == 5 and listed.contains("you sold?")
+  })
+}
+
+test "she runs out of questions if you never speak" with scenarios {
+  with_game(() => {
+    expect transcript(7, List.filled(20, "wait")).count("there's nothing on the back") == 7
   })
 }
 
