@@ -17,6 +17,11 @@ pub data Fact { question: Question, answer: Remark }
 
 // Returns the question with which she pursues this fact, unless its topic has run out.
 pub fn Fact.follow_up(self) -> Question? {
+  claim (result is none) == (@question.earlier.size == 3)
+  claim if result is some(next) {
+    next.topic == @question.topic and next.earlier == @question.earlier + [@answer]
+  }
+
   if @question.earlier.size + 1 == questions_per_topic { return none }
   Question { topic: @question.topic, earlier: @question.earlier + [@answer] }
 }
