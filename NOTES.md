@@ -16,3 +16,19 @@
 5. The gap that I leave is filled by a remark that I haven't seen tonight.
 6. Her message has all that I conveyed, and nothing else about me.
 7. A line that the game doesn't understand never costs me a turn.
+
+## Other rules
+- People answer only "who", and objects only "what". Animals answer both, and an event such as "At
+  my trial" answers both "when" and "where".
+- A topic has four questions. She reacts to the fourth answer, and then changes the subject.
+- She opens with two questions. She raises a new topic after a silence or a remark that fits
+  nothing, until all fourteen are used, and asks nothing after the last turn.
+- A remark that fits nothing is used up. It never answers a later question, and her message quotes
+  it word for word.
+- There are three dishes. One that you eat is replaced by a remark, and isn't in her message.
+- The chef serves the kind of remark that the belt is shortest of.
+- Her message calls you "they".
+- An answer that charms or impresses her is worth 2 points, one that puzzles her 0, one that alarms
+  her -3, and a remark that fits nothing -1. A second date takes 14, even if you leave early.
+- A plate is named by all of its words, in any case, with or without punctuation. `w`, `q`, `h`, `?`,
+  `quit` and `exit` work too, and `q` is for the questions.
