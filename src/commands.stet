@@ -36,4 +36,13 @@ fn name(plate: Plate) -> Text {
   }
 }
 
-fn without_punctuation(text: Str) -> Text { text.split_in(ascii_set(" .,!'\"-")).join("") }
+const punctuation = ascii_set_where(c => not c.is_letter() and not c.is_digit())
+
+// Some keyboards put these in by themselves.
+const typeset_marks: [Str] = ["‘", "’", "“", "”", "…"]
+
+fn without_punctuation(text: Str) -> Text {
+  var words = text.split_in(punctuation).join("")
+  for mark in typeset_marks { words = words.replace(mark, "") }
+  words
+}

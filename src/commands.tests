@@ -1,4 +1,6 @@
+import ./belt { Dish }
 import ./evening { Evening }
+import ./remarks { Remark }
 
 fn parsed(line: Str) -> Command { parse(line, Evening(1).belt) }
 
@@ -9,6 +11,13 @@ expect parsed("Wait") == :play(:wait)
 expect parsed("q") == :questions
 expect parsed("?") == :help
 expect parsed("LEAVE") == :leave
+
+test "each command has its other spellings" {
+  expect parsed("w") == :play(:wait)
+  expect parsed("questions") == :questions
+  expect parsed(each("h", "help")) == :help
+  expect parsed(each("quit", "exit")) == :leave
+}
 
 test "anything else isn't a move" {
   line = each("0", "7", "-1", "1 2", "1.", "...", "héllo", "-9223372036854775808", "9".repeat(40))
@@ -25,4 +34,22 @@ test "a plate can be named by its words, but only while it's within reach" (seed
 
     expect parse(line, belt) == if at < 6 { :play(:pick_up(at)) } else { :unknown }
   }
+}
+
+// This evening opens with "My mother." as 1, and (pork dumplings) as 2.
+test "a plate's words may have any punctuation, such as the brackets that the screen shows" {
+  belt = Evening(7).belt
+  expect parse("(pork dumplings)", belt) == :play(:pick_up(1))
+  expect parse(each("My mother?", "“my mother”", "‘my mother’", "my\tmother…"), belt)
+    == :play(:pick_up(0))
+}
+
+test "it takes all of a plate's words, and no others" {
+  expect parse(each("mother", "my", "not my mother", "my mother 2", "()"), Evening(7).belt)
+    == :unknown
+}
+
+test "no two plates go by the same name" {
+  plates = Remark.all.map(remark => Plate.remark(remark)) + Dish.all.map(dish => Plate.dish(dish))
+  expect Set.of(plates.map(plate => without_punctuation(name(plate)))).size == plates.size
 }
