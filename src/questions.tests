@@ -24,13 +24,16 @@ test "a follow-up uses what you said" {
   expect duet.follow_up()?.text() == "How long did you and your mother hold the last note?"
 }
 
+fn first_answer(question: Question) -> Remark {
+  Remark.all.first_where(remark => remark.answers(question.wants())) else panic("none")
+}
+
 // Returns each of the topic's questions, as she'd reach it if you always gave the first answer.
 fn all_questions(topic: Topic) -> List<Question> {
   var questions = List<Question>(), next: Question? = Question { topic }
   while next is some(question) {
     questions.push(question)
-    answer = Remark.all.first_where(remark => remark.answers(question.wants())) else panic("none")
-    next = Fact { question, answer }.follow_up()
+    next = Fact { question, answer: first_answer(question) }.follow_up()
   }
 
   questions
@@ -61,4 +64,68 @@ test "every answer to every question makes whole sentences, and the fact has the
       expect not words.any(word => word is "they" | "them" | "their" | "i" | "me" | "my")
     }
   }
+}
+
+// Returns the numbers of the answers that a template quotes.
+fn quoted(template: Str) -> List<Int> {
+  template.split('$').list()[1..].map(piece => piece[..1].to_int() else panic("no number"))
+}
+
+test "a fact quotes your answer once, and an earlier answer only if the question was about it" {
+  for index, prompt in each(Topic.all).script {
+    asked_about = quoted(prompt.ask)
+    expect asked_about.all(number => 1 <= number <= index)
+    expect quoted(prompt.fact).count(number => number == index + 1) == 1
+    for template in [prompt.fact, prompt.homely.1, prompt.grand.1, prompt.shady.1] {
+      expect quoted(template).all(number => number == index + 1 or asked_about.has(number))
+    }
+  }
+}
+
+// Each question is followed by the fact that her sister would be told. If you change a topic, read
+// the new lines before you save them: a fact may say only what the question and its answer did.
+const reviewed_topics: [u8] = embed "golden/topics.txt"
+
+test "each topic's questions and facts read as they did when they were reviewed" {
+  var lines = List<Text>()
+  for topic in Topic.all {
+    lines.push("# {topic}")
+    for question in all_questions(topic) {
+      fact = Fact { question, answer: first_answer(question) }
+      lines.push("{question.text()} {fact.answer.said}.")
+      lines.push("  {fact.told_to_sister()}")
+    }
+  }
+
+  reviewed = reviewed_topics.utf8() else panic("it's text")
+  for at, line in reviewed.lines() { expect lines.get(at) == line }
+  expect lines.size == reviewed.lines().size
+}
+
+table without_person(word: Str) -> Str {
+  "they" or "them" or "you" => "(you)"
+  "their" or "your"         => "(your)"
+  "me" or "her"             => "(Nora)"
+  else                      => word
+}
+
+fn gist(sentence: Str) -> List<Text> {
+  sentence.lower_ascii().split_in(ascii_set(" ,.")).map(word => "{without_person(word)}")
+}
+
+test "her sister is told the same fact as you were, but for the pronouns" {
+  for question in all_questions(each(Topic.all)) {
+    for answer in Remark.all.filter(remark => remark.answers(question.wants())) {
+      fact = Fact { question, answer }
+      expect gist(fact.told_to_sister()) == gist(fact.told_to_you())
+      expect not fact.told_to_sister().lower_ascii().contains("you")
+    }
+  }
+}
+
+test "each tone of answer gets its own reaction" {
+  facts = [Remark.tortoise, :astronaut, :driver].map(answer => opening_fact(:home, answer))
+  expect facts.map(fact => fact.mood()) == [:charmed, :impressed, :alarmed]
+  expect facts[0].reply() == "That's sweet. And rents are terrible."
+  expect facts[2].reply() == "Your getaway driver. We could always go to mine. Or to neither."
 }
