@@ -1,24 +1,6 @@
 import ./belt { reach }
 import ./evening { Evening, Move }
-import ./questions { Question }
-import ./remarks { Remark }
-
-fn first_fact(topic: Topic, answer: Remark) -> Fact {
-  Fact { question: Question { topic }, answer }
-}
-
-// Returns this many facts of each mood.
-fn heard(
-  charmed: Size = 0,
-  impressed: Size = 0,
-  puzzled: Size = 0,
-  alarmed: Size = 0,
-) -> List<Fact> {
-  List.filled(charmed, first_fact(:karaoke, :only_twice))
-    + List.filled(impressed, first_fact(:karaoke, :forty_times))
-    + List.filled(puzzled, first_fact(:prison, :only_twice))
-    + List.filled(alarmed, first_fact(:prison, :forty_times))
-}
+import ./helpers { first_fact, heard }
 
 test "facts on one topic go together, however they were interleaved" {
   prison = first_fact(:prison, :only_twice)

@@ -1,5 +1,41 @@
 import ./evening { Evening, Move, turns_per_evening }
+import ./helpers { heard, unwrapped }
 import ./questions { Question }
+
+// All that she may write besides what you conveyed. These are copies, so that a new or changed line
+// has to be added here too. First make sure that it says how she feels, and nothing about you.
+const reviewed_feelings: [(Mood, Str)] = [
+  (:charmed, "I nearly put my head down on the belt."),
+  (:charmed, "I think that's lovely, actually."),
+  (:charmed, "Don't make that face."),
+  (:charmed, "I keep smiling at the bus driver."),
+  (:charmed, "You'd have melted."),
+  (:impressed, "And here's me with my library card."),
+  (:impressed, "Your Graham has never done that."),
+  (:impressed, "You can tell Mum that one."),
+  (:impressed, "I mean, imagine."),
+  (:impressed, "I tried to look as if I hear that a lot."),
+  (:puzzled, "Is that normal? I don't go out much."),
+  (:puzzled, "I nodded."),
+  (:puzzled, "I've drawn a diagram and it hasn't helped."),
+  (:puzzled, "It made more sense at the time."),
+  (:puzzled, "No, I don't know either."),
+  (:alarmed, "Don't tell Mum."),
+  (:alarmed, "Please don't look it up."),
+  (:alarmed, "I'm typing this very calmly."),
+  (:alarmed, "Keep this message, just in case."),
+  (:alarmed, "That's when I stopped chewing."),
+]
+
+table reviewed_closing(decision: Verdict) -> Str {
+  :smitten    => "I've missed my stop and I don't care. I'm asking them out for Thursday."
+  :dazzled    => "I'm going to have to get some hobbies by Thursday. Can I borrow your good coat?"
+  :reckless   => "I know how it sounds. I do know. I'm free on Thursday and I'm going."
+  :undecided  => "I nearly asked them out again. I had my mouth open. Then the bus came."
+  :frightened => "I'm taking two buses home, and the first goes the wrong way. Can I stay at yours?"
+  :baffled    => "I understood all of the words. I think I'll get a cat."
+  :stranger   => "I wish I had more to tell you. I still feel as if I haven't met them."
+}
 
 test "her whole message" {
   prison = Fact { question: Question { topic: :prison }, answer: :only_twice }
@@ -55,11 +91,39 @@ test "take away what you conveyed, and only her feelings are left" (
     rest = rest.replace(sentence, "")
   }
 
-  for decision in Verdict.all { rest = rest.replace(closing(decision), "") }
-  for mood in Mood.all {
-    for feeling in feelings(mood) { rest = rest.replace(feeling, "") }
-  }
+  for decision in Verdict.all { rest = rest.replace(reviewed_closing(decision), "") }
+  for (_, feeling) in reviewed_feelings { rest = rest.replace(feeling, "") }
 
   rest = rest.replace("They said, in answer to nothing:", "").replace("I keep turning it over.", "")
   expect rest.is_blank()
+}
+
+test "each of her feelings has been reviewed, even one that an evening seldom reaches" {
+  mood = each(Mood.all)
+  expect feelings(mood) == reviewed_feelings.filter(line => line.0 == mood).map(line => line.1)
+}
+
+test "the banner agrees with what she tells her sister" {
+  (facts, decision, banner) = each(
+    (heard(charmed: 7), Verdict.smitten, "There will be a second date"),
+    (heard(impressed: 7), Verdict.dazzled, "There will be a second date"),
+    (heard(charmed: 10, alarmed: 2), Verdict.reckless, "There will be a second date"),
+    (heard(charmed: 8, alarmed: 1), Verdict.undecided, "No second date"),
+    (heard(alarmed: 1), Verdict.frightened, "No second date"),
+    (heard(puzzled: 2), Verdict.baffled, "No second date"),
+    (heard(), Verdict.stranger, "No second date"),
+  )
+
+  text = exchange(facts, [])
+  expect unwrapped(text).contains("{reviewed_closing(decision)} Bea ")
+  expect text.contains("\n== {banner} ==") and text.count("second date") == 1
+}
+
+test "a remark that answered nothing can cost the second date" {
+  expect exchange(heard(charmed: 7), [:crowbar]).contains("== No second date ==")
+}
+
+test "the last line counts each mood" {
+  expect exchange(heard(charmed: 1, impressed: 2, puzzled: 3, alarmed: 4), [:love, :bath])
+    .ends_with("\ncharmed 1, impressed 2, puzzled 3, alarmed 4, answered nothing 2\n")
 }
