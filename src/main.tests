@@ -1,5 +1,6 @@
 // These tests run the real main on a simulated machine.
 import server/scenarios { becomes_true, run_command, start_command }
+import ./player { Player, screens }
 
 fn with_game(scene: fn()) { scenarios.run(main, autostart: false, scene) }
 
@@ -28,6 +29,42 @@ test "any evening prints whole lines that fit the screen, and ends after twenty 
     text = transcript(seed, keys.map(key => key.line))
     expect text.ends_with("\n") and text.lines().all(line => line.size <= 78)
     expect text.count("Still open") == 20
+  })
+}
+
+test "a player who sees only the screen finds that it keeps the rules" (seed: u64, keys: [Key; 20])
+    with scenarios {
+  with_game(() => {
+    text = transcript(seed, keys.map(key => key.line))
+    shown = screens(text)
+    expect shown.size == 20
+
+    var you = Player(text)
+    for turn, screen in shown {
+      you.look(screen)
+      you.follow(screen, keys[turn].line, shown.get(turn + 1))
+    }
+  })
+}
+
+test "the first screen" with scenarios {
+  with_game(() => {
+    screen = """
+      == 7:30, 20 turns left =======================================================
+      Still open, latest first:
+        - How many times have you been to prison?
+        - What was the last thing you sold?
+
+      Last chance:                           Here next turn too:
+        1 "My mother."                         4 "During the eclipse."
+        2 (pork dumplings)                     5 "For the insurance money."
+        3 "At the coronation."                 6 (cucumber roll)
+      Coming round:
+          "Until the coast was clear."
+          "Only twice."
+          "In Monte Carlo."
+      """
+    expect transcript(7, []).contains("\n{screen}\n\n")
   })
 }
 
@@ -69,6 +106,7 @@ test "old questions drop off the screen, but can be listed" with scenarios {
     expect shown.count("  - ") == 4 and shown.contains("and 1 from earlier")
     expect not shown.contains("you sold?")
     expect listed.count("  - ") == 5 and listed.contains("you sold?")
+    expect listed.lines()[..5] == shown.lines()[..5]
   })
 }
 

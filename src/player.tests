@@ -1,0 +1,124 @@
+// A player who knows the rules, and checks the game against them by nothing but what it prints.
+import ./helpers { unwrapped }
+import ./remarks { Remark }
+
+// What's shown before a move, and what's told once it has been made.
+pub data Screen {
+  heading: Text,
+  questions: List<Text>,  // from the top down
+  hidden: Int,            // how many more questions it says there are
+  plates: List<Text>,     // those numbered 1 to 6, and then the three that are coming round
+  story: Text,
+}
+
+// Returns the screens that a transcript has, in order.
+pub fn screens(transcript: Str) -> List<Screen> {
+  transcript.split_text("\n== ").filter(part => part.contains("Still open")).map(read_screen)
+}
+
+fn read_screen(text: Str) -> Screen {
+  [top, belt, ..] = text.split_text("\n\n").list() else panic("a screen has two parts")
+  (heading, some(listed)) = top.cut_text("\nStill open, latest first:") else panic("no questions")
+  (shown, hidden) = listed.strip_suffix(" from earlier")?.cut_last('\n') else (listed, none)
+  [_, a, b, c, "Coming round:", d, e, f] = belt.lines() else panic("the belt has eight lines")
+
+  cells = [a, b, c].map(row => row[..39].trim()) + [a, b, c].map(row => row[39..].trim())
+  var plates = List<Text>()
+  for at, cell in cells {
+    plates.push(cell.strip_prefix("{at + 1} ") else panic("misnumbered"))
+  }
+
+  for row in [d, e, f] { plates.push(row.trim()) }
+
+  Screen {
+    heading: heading.trim_chars(ascii_set("= ")),
+    questions: shown.split_text("\n  - ").list()[1..].map(unwrapped),
+    hidden: hidden?.trim().trim_prefix("and ").to_int() else 0,
+    plates,
+    story: unwrapped(text[top.size + 2 + belt.size..]),
+  }
+}
+
+pub type Player {
+  turns_taken: Int = 0,
+  open: List<Text> = [],                      // earliest first
+  ring: List<Text?> = List.filled(15, none),  // none where the player hasn't seen what's there
+  gaps: Set<Int> = Set(),
+  seen: Set<Text> = Set(),
+}
+
+// Starts from the two questions that she's heard to ask.
+pub fn Player.new(transcript: Str) -> Player {
+  [_, first, _, second, ..] = unwrapped(transcript).split('"').list() else panic("she's silent")
+  Player { open: [first, second.trim_prefix("No, sorry, that's too much. ")] }
+}
+
+fn Player.slot(self, position: Int) -> Int { (3 * @turns_taken + position) % 15 }
+
+// Checks that the screen shows what the evening so far should have left.
+pub fn Player.look(edit self, screen: Screen) {
+  expect screen.heading.contains(", {20 - @turns_taken} turn")
+  expect screen.questions == @open.last_items(4).reversed()
+  expect screen.hidden == max(@open.size - 4, 0)
+
+  for position, plate in screen.plates {
+    slot = @slot(position)
+    if @ring[slot] is some(known) {
+      expect plate == known
+    } else {
+      expect not @seen.has(plate)
+      expect not @gaps.has(slot) or plate.starts_with("\"")
+      @seen.add(plate)
+      @ring[slot] = plate
+    }
+  }
+}
+
+// Checks the story of a turn in which the player typed this line. `next` is the screen after it.
+pub fn Player.follow(edit self, screen: Screen, line: Str, next: Screen?) {
+  story = screen.story
+  if line.to_int() is some(number) {
+    plate = screen.plates[number - 1]
+    if plate.starts_with("(") { check_mouthful(plate, story) } else { @say(plate, story) }
+    @ring[@slot(number - 1)] = none
+    @gaps.add(@slot(number - 1))
+  } else {
+    expect not story.contains("You \"") and not story.contains("[Nora is")
+  }
+
+  // If the turn ends with her asking something, that's now the latest question.
+  if next is some(after) and story.ends_with("?\"") {
+    expect story.ends_with("{after.questions[0]}\"")
+    @open.push(after.questions[0])
+  }
+
+  @turns_taken += 1
+}
+
+fn check_mouthful(plate: Str, story: Str) {
+  food = ["salmon", "cucumber", "dumpling"].first_where(word => plate.contains(word))
+  expect story.starts_with("You eat") and story.contains(food else panic("it isn't on the menu"))
+  expect not story.contains("Nora") and not story.contains("list")
+}
+
+fn Player.say(edit self, plate: Str, story: Str) {
+  expect story.starts_with("You {plate}")
+  remark = Remark.all.first_where(each => "\"{each.said}.\"" == plate) else panic("no such remark")
+  at = @open.find_last_where(question => can_answer(remark, question)) else {
+    expect not story.contains("[Nora is")
+    return
+  }
+
+  expect story.count("[Nora is") == 1
+  if at == @open.size - 1 {
+    expect not story.contains("You must mean")
+  } else {
+    expect story.contains("You must mean: {@open[at]}")
+  }
+
+  @open.remove(at)
+}
+
+fn can_answer(remark: Remark, question: Str) -> Bool {
+  remark.kinds.any(kind => " {question.lower_ascii()}".contains(" {kind.words} "))
+}
