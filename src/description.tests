@@ -1,6 +1,5 @@
-import ./belt { reach }
-import ./evening { Evening, Move }
-import ./helpers { first_fact, heard }
+import ./evening { Evening }
+import ./helpers { first_fact, heard, tactful_moves }
 
 test "facts on one topic go together, however they were interleaved" {
   prison = first_fact(:prison, :only_twice)
@@ -26,27 +25,11 @@ test "under six points, she says what went wrong" {
   expect verdict(heard(), 2) == :baffled
 }
 
-// Plays an evening by always giving the answer that she'd like best, or else waiting.
-fn tactful_evening(seed: u64) -> Evening {
-  var evening = Evening(seed)
-  while not evening.is_over() {
-    var best = Move.wait, best_warmth = -1
-    for position in 0..reach {
-      var trial = copy evening
-      if trial.play(:pick_up(position)).action is :answered(fact, _)
-          and warmth_of(fact.mood()) > best_warmth {
-        best = :pick_up(position)
-        best_warmth = warmth_of(fact.mood())
-      }
-    }
-
-    _ = evening.play(best)
-  }
-
-  evening
-}
-
 test "tact earns a second date on each of the first hundred evenings" {
-  talk = tactful_evening(u64(each(0..100))).talk
+  seed = u64(each(0..100))
+  var evening = Evening(seed)
+  for move in tactful_moves(seed) { _ = evening.play(move) }
+
+  talk = evening.talk
   expect verdict(talk.facts, talk.strays.size).is_second_date()
 }

@@ -1,4 +1,7 @@
 // What the tests of several modules share.
+import ./belt { reach }
+import ./description { warmth }
+import ./evening { Evening, Move }
 import ./questions { Fact, Question }
 import ./remarks { Remark }
 import ./topics { Topic }
@@ -22,3 +25,24 @@ pub fn heard(
 
 // Returns the text on one line, so that a sentence can be found wherever it was wrapped.
 pub fn unwrapped(text: Str) -> Text { text.words().list().join(" ") }
+
+// Returns the moves of a player who always gives the answer that she'd like best, or else waits.
+pub fn tactful_moves(seed: u64) -> List<Move> {
+  var evening = Evening(seed), moves = List<Move>()
+  while not evening.is_over() {
+    var best = Move.wait, best_warmth = -1
+    for position in 0..reach {
+      var trial = copy evening
+      if trial.play(:pick_up(position)).action is :answered(fact, _)
+          and warmth([fact], 0) > best_warmth {
+        best = :pick_up(position)
+        best_warmth = warmth([fact], 0)
+      }
+    }
+
+    _ = evening.play(best)
+    moves.push(best)
+  }
+
+  moves
+}

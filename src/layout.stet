@@ -25,3 +25,10 @@ expect labeled("You  ", "Hello.") == "You  Hello.\n"
 expect labeled("Her  ", "a".repeat(70) + " bc de") == "Her  " + "a".repeat(70) + " bc\n     de\n"
 expect labeled("Her  ", "a\n\nb") == "Her  a\n\n     b\n"
 expect rule("7:30").size == 79
+
+test "wrapping loses no word, and keeps their order" (lengths: List<u8>) {
+  words = lengths.map(length => "{length}" + "a".repeat(length % 30))
+  lines = labeled("Her  ", words.join(" "))
+  expect lines.words().list()[1..] == words.map(word => word[..])
+  expect lines.lines().all(line => line.size <= 78)
+}

@@ -1,6 +1,10 @@
 // These tests run the real main on a simulated machine.
 import server/scenarios { becomes_true, run_command, start_command }
+import ./evening { Move }
+import ./helpers { tactful_moves, unwrapped }
 import ./player { Player, screens }
+import ./questions { Fact }
+import ./remarks { Remark }
 
 fn with_game(scene: fn()) { scenarios.run(main, autostart: false, scene) }
 
@@ -65,6 +69,57 @@ test "the first screen" with scenarios {
           "In Monte Carlo."
       """
     expect transcript(7, []).contains("\n{screen}\n\n")
+  })
+}
+
+// Returns what the game prints for these moves.
+fn played(seed: u64, moves: [Move]) -> Text {
+  lines = moves.map(move => if move is :pick_up(position) { "{position + 1}" } else { "wait" })
+  transcript(seed, lines.map(line => line[..]))
+}
+
+type Turns = Int where 0 <= it <= 20
+
+test "her message is about all that you said, whenever you leave" (
+  seed: u64,
+  moves: [Move; 20],
+  turns: Turns,
+) with scenarios {
+  with_game(() => {
+    text = played(seed, moves[..turns])
+    shown = screens(text)
+    var evening = Evening(seed), facts = List<Fact>(), strays = List<Remark>()
+    for turn, move in moves[..turns] {
+      match evening.play(move).action {
+        :answered(fact, _) => {
+          expect shown[turn].story.contains("Nora \"{fact.reply()}\"")
+          expect shown[turn].story.contains("[Nora is {fact.mood()}. {fact.told_to_you()}]")
+          facts.push(fact)
+        }
+        :blurted(remark) => strays.push(remark)
+        :ate(_) | :waited => {}
+      }
+    }
+
+    farewell = "To have this evening again, use --seed {seed}.\n"
+    expect text.ends_with("\n\n{message.exchange(facts, strays)}\n{farewell}")
+    expect text.contains("The belt stops.") == (turns == 20)
+  })
+}
+
+test "her message quotes the remarks that answered nothing" with scenarios {
+  with_game(() => {
+    text = unwrapped(transcript(7, ["my mother", "for the insurance money"]))
+    expect text.contains(`in answer to nothing: "My mother." "For the insurance money." I keep`)
+    expect text.contains("answered nothing 2")
+  })
+}
+
+test "tact earns a second date, even if you leave early" with scenarios {
+  with_game(() => {
+    moves = tactful_moves(7)
+    expect played(7, moves[..each(15, 20)]).contains("\n== There will be a second date ==")
+    expect played(7, moves[..3]).contains("\n== No second date ==")
   })
 }
 

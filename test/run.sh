@@ -15,3 +15,10 @@ expect_text out 'use --seed 1.'
 { head -c 50000000 /dev/zero | tr '\0' x; printf '\n\377\376\n1\n'; } | "$PROGRAM" --seed 1 > out
 test "$(grep -c "isn't within reach" out)" = 2
 test "$(grep -c 'turns left' out)" = 2
+
+# Input that can't be read is an error, and not an evening in which you said nothing.
+status=0
+"$PROGRAM" --seed 1 < . > out 2> errors || status=$?
+test "$status" = 2
+expect_text errors 'standard input'
+test "$(grep -c 'second date' out)" = 0
