@@ -68,6 +68,11 @@ pub fn Conversation.pursue(edit self, fact: Fact) -> Question? {
 pub fn Conversation.change_subject(edit self) -> Question? {
   claim (result is none) == (old @agenda).is_empty()
   claim @open == if result is some(question) { old @open + [question] } else { old @open }
+  claim if result is some(question) {
+    question.earlier == [] and old @agenda == [question.topic] + @agenda
+  } else {
+    @agenda == []
+  }
 
   if @agenda.is_empty() { return none }
   question = Question { topic: @agenda.remove(0) }

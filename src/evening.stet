@@ -27,6 +27,7 @@ pub type Evening {
 
 pub fn Evening.new(seed: u64) -> Evening {
   claim result.talk.facts == [] and result.talk.strays == []
+  claim result.turns_left == 20
 
   var rng = random.new(seed), agenda = List<Topic>()
   agenda.extend(Topic.all)
@@ -46,6 +47,11 @@ spec fn spoken(belt: Belt, move: Move) -> Remark? {
   } else {
     none
   }
+}
+
+// Returns the list with her new question, if she asked one, as its latest.
+spec fn with_latest(open: [Question], asked: Question?) -> [Question] {
+  if asked is some(question) { open + [question] } else { open }
 }
 
 pub fn Evening.play(edit self, move: Move) -> Turn {
@@ -69,12 +75,51 @@ pub fn Evening.play(edit self, move: Move) -> Turn {
   // What you say answers the latest question that it can. She remembers that, and follows it up.
   claim every at in 0..(old @talk.open).size {
     if spoken(old @belt, move) is some(remark) and is_latest_fit(old @talk.open, at, remark) {
-      result.action is :answered(fact, _)
+      result.action is :answered(fact, is_late)
         and fact.question == (old @talk.open)[at]
         and fact.answer == remark
+        and is_late == (at + 1 < (old @talk.open).size)
         and @talk.facts == old @talk.facts + [fact]
-        and (@is_over() or fact.follow_up() is none or @talk.open.last() == fact.follow_up())
+        and @talk.strays == old @talk.strays
+        and (@turns_left == 0 or fact.follow_up() is none or @talk.open.last() == fact.follow_up())
     }
+  }
+
+  // The other questions keep their order, which decides what your next remark will mean.
+  claim every at in 0..(old @talk.open).size {
+    if spoken(old @belt, move) is some(remark) and is_latest_fit(old @talk.open, at, remark) {
+      @talk.open
+        == with_latest((old @talk.open)[..at] + (old @talk.open)[at + 1..], result.question)
+    }
+  }
+
+  claim result.action is :answered(_, _)
+    or @talk.open == with_latest(old @talk.open, result.question)
+
+  // She remembers a remark that fits nothing, too.
+  claim if spoken(old @belt, move) is some(remark)
+      and not (old @talk.open).any(question => remark.answers(question.wants())) {
+    result.action == :blurted(remark) and @talk.strays == old @talk.strays + [remark]
+  }
+
+  // If you say nothing, the turn is told as a silence, or as the dish that you took.
+  claim match move {
+    :wait => result.action == :waited
+    :pick_up(position) => if (old @belt.plates)[position] is :dish(dish) {
+      result.action == :ate(dish)
+    }
+  }
+
+  // She asks nothing after the last turn or while you eat. Otherwise she follows up what you said,
+  // or else raises the next topic on her list and crosses it off.
+  claim if @turns_left == 0 or result.action is :ate(_) {
+    result.question is none and @talk.agenda == old @talk.agenda
+  } else if result.action is :answered(fact, _) and fact.follow_up() is some(next) {
+    result.question == next and @talk.agenda == old @talk.agenda
+  } else if result.question is some(question) {
+    question.earlier == [] and old @talk.agenda == [question.topic] + @talk.agenda
+  } else {
+    old @talk.agenda == [] and @talk.agenda == []
   }
 
   // She learns nothing unless you say something that answers a question that she has asked.

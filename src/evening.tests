@@ -73,3 +73,11 @@ test "she asks nothing while you eat" (seed: u64) {
     evening.belt.plates.find_where(plate => plate is :dish(_)) else panic("one is in reach")
   expect evening.play(:pick_up(position)) is Turn { action: :ate(_), question: none }
 }
+
+test "she raises each of the fourteen topics once" (seed: u64) {
+  var evening = Evening(seed)
+  while not evening.is_over() { _ = evening.play(:wait) }
+
+  topics = evening.talk.open.map(question => question.topic)
+  expect topics.size == 14 and Set.of(topics).size == 14
+}
