@@ -21,20 +21,33 @@ pub type Position = Int where 0 <= it < reach
 pub type Belt { pub readonly plates: List<Plate>, pub readonly unserved: List<Remark> }
   claim @plates.size == belt_size
   claim every remark in @unserved { not @plates.has(:remark(remark)) }
+  claim @unserved.all_distinct(remark => remark)
 
 pub fn Belt.new(edit rng: Rng) -> Belt {
-  var menu = List<Remark>(), plates = Dish.all.map(dish => Plate.dish(dish))
-  menu.extend(Remark.all)
-  rng.shuffle(edit menu)
+  claim never panics
+  claim result.unserved.size >= Remark.all.size - belt_size
+
+  var unserved = List<Remark>(), plates = Dish.all.map(dish => Plate.dish(dish))
+  unserved.extend(Remark.all)
+  prove every at in 0..Remark.all.size { Int(Remark.all[at]) == at }
+  prove Remark.all.all_distinct(remark => remark)
+  rng.shuffle(edit unserved)
+  proof permutation_distinct(unserved, Remark.all, remark => remark)
   while plates.size < belt_size {
-    plates.push(
-      :remark(most_needed(menu.filter(remark => not plates.has(:remark(remark))), plates))
-    )
+    invariant plates.size <= belt_size and unserved.size + plates.size >= Remark.all.size
+    invariant unserved.all_distinct(remark => remark)
+    invariant every remark in unserved { not plates.has(:remark(remark)) }
+
+    plates.push(:remark(serve(edit unserved, plates)))
   }
 
   rng.shuffle(edit plates)
-  unserved = menu.filter(remark => not plates.has(:remark(remark)))
   Belt { plates, unserved }
+}
+
+// Wherever a plate is, it's within reach again before five more turns are up.
+claim every at in 0..belt_size {
+  any turns in 1..=5 { (at + turns * (belt_size - stride)) % belt_size < reach }
 }
 
 pub fn Belt.advance(edit self) {
@@ -46,22 +59,27 @@ pub fn Belt.advance(edit self) {
 
 // Returns the plate at this position, and puts a fresh remark in its place.
 pub fn Belt.pick_up(edit self, position: Position) -> Plate {
+  require not @unserved.is_empty()
   claim result == (old @plates)[position]
   claim every at in 0..belt_size { at == position or @plates[at] == (old @plates)[at] }
   claim @plates[position] is :remark(fresh) and (old @unserved).has(fresh)
   claim every remark in @unserved { (old @unserved).has(remark) }
+  claim @unserved.size == (old @unserved).size - 1
 
-  fresh = most_needed(@unserved, @plates[..position] + @plates[position + 1..])
-  @unserved.retain(remark => remark != fresh)
+  fresh = serve(edit @unserved, @plates[..position] + @plates[position + 1..])
   replace(edit @plates[position], :remark(fresh))
 }
 
-// Returns the first remark of whichever kind the belt is shortest of, so that she seldom asks a
-// question that no plate can answer.
-fn most_needed(unserved: [Remark], plates: [Plate]) -> Remark {
-  claim unserved.has(result)
+// Removes and returns the first remark of whichever kind the belt is shortest of, so that she
+// seldom asks a question that no plate can answer.
+fn serve(edit unserved: List<Remark>, plates: [Plate]) -> Remark {
+  proved require not unserved.is_empty() and unserved.all_distinct(remark => remark)
+  claim (old unserved).has(result) and not unserved.has(result)
+  claim every remark in unserved { (old unserved).has(remark) }
+  claim unserved.size == (old unserved).size - 1 and unserved.all_distinct(remark => remark)
 
-  unserved.min_by(remark => supply(remark, plates)) else panic("an evening can't use every remark")
+  at = unserved.find_min_by(remark => supply(remark, plates)) else panic("there's a remark")
+  unserved.remove(at)
 }
 
 // Returns how many plates can answer the scarcest of this remark's kinds.

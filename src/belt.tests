@@ -46,3 +46,21 @@ test "the chef replaces the only answer to a kind of question" (seed: u64, posit
   _ = belt.pick_up(position)
   expect belt.can_answer_anything()
 }
+
+test "the chef serves a kind that the belt is shortest of" (seed: u64, positions: [Position; 20]) {
+  var belt = new_belt(seed)
+  for position in positions {
+    others = belt.plates[..position] + belt.plates[position + 1..]
+    in_stock = Kind.all.filter(kind => belt.unserved.any(remark => remark.answers(kind)))
+    _ = belt.pick_up(position)
+
+    :remark(fresh) = belt.plates[position] else panic("a gap gets a remark")
+    expect fresh.kinds.map(kind => answers_to(kind, others)).min()
+      == in_stock.map(kind => answers_to(kind, others)).min()
+    belt.advance()
+  }
+}
+
+fn answers_to(kind: Kind, plates: [Plate]) -> Int {
+  plates.count(plate => plate is :remark(remark) and remark.answers(kind))
+}

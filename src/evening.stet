@@ -24,10 +24,13 @@ pub type Evening {
   pub readonly talk: Conversation,
   pub readonly turns_left: Size = turns_per_evening,
 }
+  // The chef never runs out: there's a fresh remark for each turn that's left.
+  claim @belt.unserved.size >= @turns_left
 
 pub fn Evening.new(seed: u64) -> Evening {
   claim result.talk.facts == [] and result.talk.strays == []
   claim result.turns_left == 20
+  claim never panics
 
   var rng = random.new(seed), agenda = List<Topic>()
   agenda.extend(Topic.all)
@@ -56,6 +59,7 @@ spec fn with_latest(open: [Question], asked: Question?) -> [Question] {
 
 pub fn Evening.play(edit self, move: Move) -> Turn {
   require not @is_over()
+  claim never panics
   claim @turns_left == old @turns_left - 1
 
   // Each plate that you don't take stays on the belt, and they all move the same distance.
@@ -136,14 +140,16 @@ pub fn Evening.play(edit self, move: Move) -> Turn {
     @talk.open.has(question) or (result.action is :answered(fact, _) and fact.question == question)
   }
 
+  @turns_left -= 1
   action = @act(move)
   @belt.advance()
-  @turns_left -= 1
   question = if @is_over() { none } else { @respond(action) }
   Turn { action, question }
 }
 
 fn Evening.act(edit self, move: Move) -> Action {
+  proved require @belt.unserved.size > @turns_left
+
   :pick_up(position) = move else return :waited
   match @belt.pick_up(position) {
     :dish(dish) => :ate(dish)
