@@ -14,6 +14,15 @@ pub fn paragraphs(facts: [Fact]) -> List<List<Fact>> {
     any paragraph in result { paragraph.has(fact) }
   }
 
+  // A paragraph has all of one topic in the order that you told it, since "it" and "there" in a
+  // fact point back to the one before. No topic is told twice.
+  claim every paragraph in result {
+    paragraph.first() is some(first)
+      and paragraph == facts.filter(fact => fact.question.topic == first.question.topic)
+  }
+
+  claim result.all_distinct(paragraph => paragraph.first()?.question.topic)
+
   var topics = List<Topic>()
   for fact in facts { topics.push_unique(fact.question.topic) }
   topics.map(topic => facts.filter(fact => fact.question.topic == topic))
@@ -40,7 +49,19 @@ pub type Verdict = smitten | dazzled | reckless | undecided | frightened | baffl
 
 pub fn Verdict.is_second_date(self) -> Bool { self is :smitten | :dazzled | :reckless }
 
+// The scoring as NOTES.md gives it.
+spec fn points_for(mood: Mood) -> Int {
+  if mood is :charmed | :impressed { 2 } else if mood is :alarmed { -3 } else { 0 }
+}
+
 pub fn verdict(facts: [Fact], strays: Size) -> Verdict {
+  claim result.is_second_date() == (facts.sum(fact => points_for(fact.mood())) - strays >= 14)
+
+  // However you go about it, you can't win without seven answers that she liked.
+  claim if result.is_second_date() {
+    facts.count(fact => fact.mood() is :charmed | :impressed) >= 7
+  }
+
   points = warmth(facts, strays)
   alarms = count_of(:alarmed, facts)
   if points >= warmth_for_second_date {
