@@ -7,6 +7,10 @@ import ./topics { Mood }
 import ./wording { nth, uncapitalize }
 
 pub fn exchange(facts: [Fact], strays: [Remark]) -> Text {
+  // Her message is worded from all that she heard, and neither sister mentions any other fact.
+  claim any message(told, quoted, _) returned _ { told == facts and quoted == strays }
+  claim before Fact.told_to_sister(fact) { facts.has(fact) }
+
   decision = verdict(facts, strays.size)
   rule("Later, on the bus")
     + "\n"
@@ -23,11 +27,26 @@ pub fn exchange(facts: [Fact], strays: [Remark]) -> Text {
 
 // Returns the paragraphs of her message.
 fn message(facts: [Fact], strays: [Remark], decision: Verdict) -> List<Text> {
+  // Each fact and each stray remark is there, word for word.
+  claim every fact in facts {
+    any part in result { part.contains(fact.told_to_sister()) }
+  }
+
+  claim every remark in strays {
+    any part in result { part.contains(remark.said) }
+  }
+
   var parts = List<Text>(), moods = List<Mood>()
-  for paragraph in paragraphs(facts) {
+  topics = paragraphs(facts)
+  for at, paragraph in topics {
+    invariant parts.size == at
+    invariant every done in 0..at {
+      every fact in topics[done] { parts[done].contains(fact.told_to_sister()) }
+    }
+
     mood = strongest(paragraph).mood()
     feeling = nth(feelings(mood), moods.count(other => other == mood))
-    parts.push(paragraph.map(fact => fact.told_to_sister()).join(" ") + " " + feeling)
+    parts.push(retold(paragraph, feeling))
     moods.push(mood)
   }
 
@@ -38,6 +57,12 @@ fn message(facts: [Fact], strays: [Remark], decision: Verdict) -> List<Text> {
 
   parts.push(closing(decision))
   parts
+}
+
+fn retold(paragraph: [Fact], feeling: Str) -> Text {
+  claim every fact in paragraph { result.contains(fact.told_to_sister()) }
+
+  paragraph.map(fact => fact.told_to_sister()).join(" ") + " " + feeling
 }
 
 table strength(mood: Mood) -> Int {
