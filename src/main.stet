@@ -22,6 +22,9 @@ fn show(lines: Str) { Console.print(lines) }
 
 // Plays until the restaurant closes, the player leaves or the input ends.
 fn play(edit evening: Evening) {
+  // A turn is only ever spent on the move that your latest line named.
+  claim before Evening.play(_, move) { last commands.parse returned :play(named) and named == move }
+
   var input = io.stdin()
   show(narration.opening(evening.talk))
   show(display.help())
@@ -43,14 +46,26 @@ fn play(edit evening: Evening) {
   }
 }
 
+// Plays the evening, and then shows her message.
+fn go_on_date(edit evening: Evening) {
+  // What's shown is the message about all that she heard, and no other is written.
+  claim if succeeds {
+    message.exchange.calls.size == 1 and any message.exchange(facts, strays) returned text {
+      facts == evening.talk.facts and strays == evening.talk.strays and show(text) called
+    }
+  }
+
+  play(edit evening)
+  show(narration.parting(evening))
+  show(message.exchange(evening.talk.facts, evening.talk.strays))
+}
+
 fn main() -> u8 {
   options = cli.read<Options>("small-talk") catch e { return cli.report(e) }
   seed = options.seed else u64(Random.below(random_seeds))
   var evening = Evening(seed)
-  play(edit evening) catch e { return io.report(2, "small-talk: {e}") }
+  go_on_date(edit evening) catch e { return io.report(2, "small-talk: {e}") }
 
-  show(narration.parting(evening))
-  show(message.exchange(evening.talk.facts, evening.talk.strays))
   Console.print("To have this evening again, use --seed {seed}.")
   0
 }
