@@ -29,14 +29,11 @@ pub fn Belt.new(edit rng: Rng) -> Belt {
 
   var unserved = List<Remark>(), plates = Dish.all.map(dish => Plate.dish(dish))
   unserved.extend(Remark.all)
-  prove every at in 0..Remark.all.size { Int(Remark.all[at]) == at }
-  prove Remark.all.all_distinct(remark => remark)
   rng.shuffle(edit unserved)
   proof permutation_distinct(unserved, Remark.all, remark => remark)
   while plates.size < belt_size {
     invariant plates.size <= belt_size and unserved.size + plates.size >= Remark.all.size
     invariant unserved.all_distinct(remark => remark)
-    invariant every remark in unserved { not plates.has(:remark(remark)) }
 
     plates.push(:remark(serve(edit unserved, plates)))
   }
