@@ -1,6 +1,8 @@
 import ./evening { Evening, Move, turns_per_evening }
 import ./helpers { heard, unwrapped }
 import ./questions { Question }
+import ./remarks { Tone }
+import ./topics { Topic }
 
 // All that she may write besides what you conveyed. These are copies, so that a new or changed line
 // has to be added here too. First make sure that it says how she feels, and nothing about you.
@@ -71,22 +73,17 @@ test "if you said nothing, she has nothing to tell" {
     == ["I wish I had more to tell you. I still feel as if I haven't met them."]
 }
 
-test "take away what you conveyed, and only her feelings are left" (
-  seed: u64,
-  moves: [Move; turns_per_evening],
-) {
-  var evening = Evening(seed), conveyed = List<Text>()
-  for move in moves {
-    match evening.play(move).action {
-      :answered(fact, _) => conveyed.push(fact.told_to_sister())
-      :blurted(remark) => conveyed.push("\"{remark.said}.\"")
-      :ate(_) | :waited => {}
-    }
-  }
+// Checks the message as it's printed: it has each of these sentences once, and besides them only
+// reviewed lines. Her sister can only repeat one of the facts.
+fn check_only_conveyed(facts: [Fact], strays: [Remark]) {
+  page = unwrapped(exchange(facts, strays))
+  [_, letter, reply] = page.split_text("= Bea well?? what are they like Nora ")
+      .flat_map(part => part.split_text(" Bea ").list())
+    else panic("it has three parts")
 
-  talk = evening.talk
-  var rest = message(talk.facts, talk.strays, verdict(talk.facts, talk.strays.size)).join(" ")
-  for sentence in conveyed {
+  var rest: Text = letter
+  told = facts.map(fact => fact.told_to_sister())
+  for sentence in told + strays.map(remark => "\"{remark.said}.\"") {
     expect rest.count(sentence) == 1
     rest = rest.replace(sentence, "")
   }
@@ -96,6 +93,43 @@ test "take away what you conveyed, and only her feelings are left" (
 
   rest = rest.replace("They said, in answer to nothing:", "").replace("I keep turning it over.", "")
   expect rest.is_blank()
+
+  repeated = reply.cut_text(" ==").0.trim_prefix("nora. go back to the part where ")
+  expect facts.is_empty() or told.any(sentence => sentence.equals_no_case_ascii(repeated))
+}
+
+test "take away what you conveyed, and only her feelings are left" (
+  seed: u64,
+  moves: [Move; turns_per_evening],
+) {
+  var evening = Evening(seed), facts = List<Fact>(), strays = List<Remark>()
+  for move in moves {
+    match evening.play(move).action {
+      :answered(fact, _) => facts.push(fact)
+      :blurted(remark) => strays.push(remark)
+      :ate(_) | :waited => {}
+    }
+  }
+
+  check_only_conveyed(facts, strays)
+}
+
+test "nothing is cut from a message that has every topic and twenty stray remarks" {
+  tone = each(Tone.all)
+  facts = Topic.all.map(topic => {
+    question = Question { topic }
+    answer =
+      Remark.all.first_where(remark => remark.tone == tone and remark.answers(question.wants()))
+    Fact { question, answer: answer else panic("there's one in each tone") }
+  })
+
+  check_only_conveyed(facts, Remark.all[..20])
+}
+
+test "alarm outweighs puzzlement, which outweighs being impressed, and that being charmed" {
+  expect strongest(heard(1, 1, 1, 1)).mood() == :alarmed
+  expect strongest(heard(1, 1, 1)).mood() == :puzzled
+  expect strongest(heard(1, 1)).mood() == :impressed
 }
 
 test "each of her feelings has been reviewed, even one that an evening seldom reaches" {
