@@ -132,6 +132,32 @@ test "a line that isn't a move costs no turn" with scenarios {
   })
 }
 
+test "asking for help or for the questions shows them, and changes nothing else" with scenarios {
+  with_game(() => {
+    plain = transcript(7, ["1"])
+    (before, some(after)) = plain.cut_text(`You   "My mother."`) else panic("you said it")
+    (command, reply) =
+      each(("help", display.help()), ("questions", display.open_questions(Evening(7).talk.open)))
+
+    expect transcript(7, [command, "1"]) == "{before}{reply}\nYou   \"My mother.\"{after}"
+  })
+}
+
+test "the turn that README.md shows" with scenarios {
+  with_game(() => {
+    turn = """
+      You   "Only twice."
+            It takes her a moment. You must mean: How many times have you been to
+            prison?
+      Nora  "Oh. My sister said you'd just laugh at that one."
+            She nods for slightly too long.
+            [Nora is puzzled. You have been to prison only twice.]
+      Nora  "What did you steal, to end up in prison?"
+      """
+    expect transcript(7, ["", "only twice"]).contains("\n\n{turn}\n\n== 7:40, 18 turns left ==")
+  })
+}
+
 test "each line is answered before the next is typed" with scenarios {
   with_game(() => {
     game = start_command("--seed 7", has_terminal: true)
