@@ -27,8 +27,10 @@
   it word for word.
 - There are three dishes. One that you eat is replaced by a remark, and isn't in her message.
 - The chef serves the kind of remark that the belt is shortest of.
-- Her message calls you "they".
+- Her message calls you "they". Each topic ends with her strongest feeling about it: alarmed, then
+  puzzled, impressed and charmed.
 - An answer that charms or impresses her is worth 2 points, one that puzzles her 0, one that alarms
   her -3, and a remark that fits nothing -1. A second date takes 14, even if you leave early.
 - A plate is named by all of its words, in any case, with or without punctuation. `w`, `q`, `h`, `?`,
   `quit` and `exit` work too, and `q` is for the questions.
+- If the input can't be read, the game stops with exit code 2, and she writes no message.

@@ -32,22 +32,44 @@ With `--seed 7`, press Enter and then type `only twice`:
 
 ## What's proved
 For every turn of every evening:
-- A remark answers the latest open question that it fits. She adds that one fact to what she knows,
-  and asks its follow-up if there is one and time remains. The other questions stay open.
-- If you wait, eat or say something that fits no open question, she learns no fact.
-- The plates that you don't take stay on the belt, and all move the same distance round it.
-- A gap is filled with a remark that hasn't been on the belt that evening.
+- A remark answers the latest open question that it fits, and she adds that one fact to what she
+  knows. The other questions stay open, in the same order. Which remarks fit which questions is only
+  tested.
+- If you wait, eat or say something that fits no open question, she learns no fact. She does
+  remember such a remark.
+- She asks the answer's follow-up if there is one, and otherwise raises the next topic on her list,
+  if any is left. She asks nothing while you eat, or after the last turn.
+- The plates that you don't take stay on the belt, all move the same distance round it, and are
+  within reach again in five turns at most.
+- A gap is filled with a remark that hasn't been on the belt that evening. The chef never runs out,
+  and working out a turn can't crash. Putting it into words is only tested.
+- A turn is spent only on the move that your latest line was read as. Reading it is only tested.
 
-The paragraphs from which her message is worded have every fact that she heard, and no other.
+For her message:
+- When the date ends, a message is shown that's worded from just the facts and stray remarks that
+  she heard. The exception is input that can't be read, which stops the game.
+- Its paragraphs have each fact's sentence and each stray remark, word for word, and neither sister
+  words any other fact. The facts are sorted into one group for each topic, in the order that you
+  told them. The sentences themselves, the stock lines around them and the layout are only tested.
+- Her verdict is a second date just when you have 14 points, which takes at least seven answers that
+  she liked. The banner that announces it is only tested.
 
 ## What's only tested
-- That each question's wording matches the kind of answer that it wants, and that every pairing
-  makes whole sentences. Which kinds a remark fits was decided by hand.
-- The text of her message: take away what you conveyed, and only stock lines about her feelings are
+- Grammar. Each remark's kinds are compared with what its words suggest, and each question's with
+  its wording. Every pairing makes whole sentences.
+- Her sentences. A fact quotes your answer, and an earlier one only if the question was about it.
+  Her sister gets the same fact as you saw, but for the pronouns.
+- The printed message. Take away what you conveyed, and only stock lines about her feelings are
   left.
-- That a follow-up quotes only what you said, that the chef never runs out of remarks, and that a
-  line that isn't understood costs no turn.
-- The commands, the screen and her verdict, and that a tactful player can get a second date.
+- The screen. A simulated player, who sees only what's printed, checks the order of the questions,
+  that a number says the words beside it, and that the plates come round as shown.
+- The commands, the banner for each verdict, that the chef serves the scarcest kind, that no topic
+  is raised twice, and that a tactful player can get a second date.
+
+No test can tell what a sentence means. That a fact says no more than its question and answer did,
+and that a stock line says nothing about you, were judged by reading them. The tests keep the copies
+that were read, in src/golden/topics.txt and src/message.tests, so a change has to be made there
+too. Her replies, and the mood that each answer puts her in, have only a few samples checked.
 
 The remarks are in src/remarks.stet, her questions in src/topics.stet, and a turn in
 src/evening.stet.
