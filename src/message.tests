@@ -1,5 +1,5 @@
 import ./evening { Evening, Move, turns_per_evening }
-import ./helpers { heard, unwrapped }
+import ./helpers { first_fact, heard, unwrapped }
 import ./questions { Question }
 import ./remarks { Tone }
 import ./topics { Topic }
@@ -71,6 +71,12 @@ test "her whole message" {
 test "if you said nothing, she has nothing to tell" {
   expect message([], [], verdict([], 0))
     == ["I wish I had more to tell you. I still feel as if I haven't met them."]
+}
+
+test "her sister doesn't say that she was the one you waited for" {
+  text = unwrapped(exchange([first_fact(:waiting, :eleven_years)], []))
+  expect text.contains("Nora They waited for me outside for eleven years.")
+  expect text.contains("the part where they waited for you outside for eleven years.")
 }
 
 // Checks the message as it's printed: it has each of these sentences once, and besides them only
