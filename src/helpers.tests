@@ -10,6 +10,29 @@ pub fn first_fact(topic: Topic, answer: Remark) -> Fact {
   Fact { question: Question { topic }, answer }
 }
 
+pub fn first_answer(question: Question) -> Remark {
+  Remark.all.first_where(remark => remark.answers(question.wants())) else panic("none")
+}
+
+// Returns each of the topic's questions, as she'd reach it if you always gave the first answer.
+pub fn all_questions(topic: Topic) -> List<Question> {
+  var questions = List<Question>(), next: Question? = Question { topic }
+  while next is some(question) {
+    questions.push(question)
+    next = Fact { question, answer: first_answer(question) }.follow_up()
+  }
+
+  questions
+}
+
+// Returns the fact that each of the topic's questions makes with each remark that can answer it.
+pub fn all_facts(topic: Topic) -> List<Fact> {
+  all_questions(topic).flat_map(question => {
+    answers = Remark.all.filter(remark => remark.answers(question.wants()))
+    answers.map(answer => Fact { question, answer })
+  })
+}
+
 // Returns this many facts of each mood.
 pub fn heard(
   charmed: Size = 0,

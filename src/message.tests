@@ -1,5 +1,5 @@
 import ./evening { Evening, Move, turns_per_evening }
-import ./helpers { first_fact, heard, unwrapped }
+import ./helpers { all_facts, first_fact, heard, unwrapped }
 import ./questions { Question }
 import ./remarks { Tone }
 import ./topics { Topic }
@@ -79,6 +79,39 @@ test "her sister doesn't say that she was the one you waited for" {
   expect text.contains("the part where they waited for you outside for eleven years.")
 }
 
+type Sister = nora | bea
+
+table who_is_meant(speaker: Sister, word: Str) -> Str {
+  :nora | "i" or "me" => "(Nora)"
+  :nora | "my"        => "(Nora's)"
+  :nora | "you"       => "(Bea)"
+  :nora | "your"      => "(Bea's)"
+  :bea  | "i" or "me" => "(Bea)"
+  :bea  | "my"        => "(Bea's)"
+  :bea  | "you"       => "(Nora)"
+  :bea  | "your"      => "(Nora's)"
+  _     | _           => word
+}
+
+// Returns the sentence's words, with a name in place of each pronoun that depends on who says it.
+fn meaning(speaker: Sister, sentence: Str) -> List<Text> {
+  sentence.lower_ascii().split_in(ascii_set(" ,.'")).map(word => "{who_is_meant(speaker, word)}")
+}
+
+// Returns the sentence that Bea asks to hear more about.
+fn repeated_by_bea(page: Str) -> Text {
+  (_, some(rest)) = unwrapped(page).cut_text(" Bea nora. go back to the part where ")
+    else panic("she repeats nothing")
+  rest.cut_text(" ==").0
+}
+
+test "any fact means the same when her sister repeats it" {
+  for fact in all_facts(each(Topic.all)) {
+    repeated = repeated_by_bea(exchange([fact], []))
+    expect meaning(:bea, repeated) == meaning(:nora, fact.told_to_sister())
+  }
+}
+
 // Checks the message as it's printed: it has each of these sentences once, and besides them only
 // reviewed lines. Her sister can only repeat one of the facts.
 fn check_only_conveyed(facts: [Fact], strays: [Remark]) {
@@ -100,8 +133,8 @@ fn check_only_conveyed(facts: [Fact], strays: [Remark]) {
   rest = rest.replace("They said, in answer to nothing:", "").replace("I keep turning it over.", "")
   expect rest.is_blank()
 
-  repeated = reply.cut_text(" ==").0.trim_prefix("nora. go back to the part where ")
-  expect facts.is_empty() or told.any(sentence => sentence.equals_no_case_ascii(repeated))
+  repeated = meaning(:bea, reply.cut_text(" ==").0.trim_prefix("nora. go back to the part where "))
+  expect facts.is_empty() or told.any(sentence => meaning(:nora, sentence) == repeated)
 }
 
 test "take away what you conveyed, and only her feelings are left" (

@@ -1,3 +1,4 @@
+import ./helpers { all_facts, all_questions, first_answer }
 import ./wording { fill }
 
 fn opening_fact(topic: Topic, answer: Remark) -> Fact {
@@ -22,21 +23,6 @@ test "the same remark can alarm or impress her" {
 test "a follow-up uses what you said" {
   duet = Fact { question: Question { topic: :karaoke, earlier: [:only_twice] }, answer: :mother }
   expect duet.follow_up()?.text() == "How long did you and your mother hold the last note?"
-}
-
-fn first_answer(question: Question) -> Remark {
-  Remark.all.first_where(remark => remark.answers(question.wants())) else panic("none")
-}
-
-// Returns each of the topic's questions, as she'd reach it if you always gave the first answer.
-fn all_questions(topic: Topic) -> List<Question> {
-  var questions = List<Question>(), next: Question? = Question { topic }
-  while next is some(question) {
-    questions.push(question)
-    next = Fact { question, answer: first_answer(question) }.follow_up()
-  }
-
-  questions
 }
 
 test "a topic runs to four questions" { expect all_questions(each(Topic.all)).size == 4 }
@@ -114,12 +100,9 @@ fn gist(sentence: Str) -> List<Text> {
 }
 
 test "her sister is told the same fact as you were, but for the pronouns" {
-  for question in all_questions(each(Topic.all)) {
-    for answer in Remark.all.filter(remark => remark.answers(question.wants())) {
-      fact = Fact { question, answer }
-      expect gist(fact.told_to_sister()) == gist(fact.told_to_you())
-      expect not fact.told_to_sister().lower_ascii().contains("you")
-    }
+  for fact in all_facts(each(Topic.all)) {
+    expect gist(fact.told_to_sister()) == gist(fact.told_to_you())
+    expect not fact.told_to_sister().lower_ascii().contains("you")
   }
 }
 
