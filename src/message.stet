@@ -10,6 +10,7 @@ pub fn exchange(facts: [Fact], strays: [Remark]) -> Text {
   // Her message is worded from all that she heard, and neither sister mentions any other fact.
   claim any message(told, quoted, _) returned _ { told == facts and quoted == strays }
   claim before Fact.told_to_sister(fact) { facts.has(fact) }
+  claim before Fact.repeated_by_sister(fact) { facts.has(fact) }
 
   decision = verdict(facts, strays.size)
   rule("Later, on the bus")
@@ -81,7 +82,7 @@ fn strongest(facts: [Fact]) -> Fact {
 
 fn sisters_reply(facts: [Fact]) -> Text {
   if facts.is_empty() { return "did you even use the list" }
-  "nora. go back to the part where {uncapitalize(strongest(facts).told_to_sister())}"
+  "nora. go back to the part where {uncapitalize(strongest(facts).repeated_by_sister())}"
 }
 
 // This and the lines below are about how she feels. None may say anything new about you.

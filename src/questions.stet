@@ -1,7 +1,7 @@
 // A question that she has asked, and the fact that an answer to it makes.
 import ./remarks { Kind, Remark }
 import ./topics { Mood, Prompt, Reaction, Topic, questions_per_topic }
-import ./wording { fill, readdress }
+import ./wording { fill, readdress, turn_around }
 
 // `earlier` has your answers to the questions that led up to this one.
 pub data Question { topic: Topic, earlier: List<Remark> = [] }
@@ -45,4 +45,8 @@ pub fn Fact.told_to_you(self) -> Text {
 
 pub fn Fact.told_to_sister(self) -> Text {
   fill(@question.prompt().fact, @question.earlier, @answer, :sister)
+}
+
+pub fn Fact.repeated_by_sister(self) -> Text {
+  fill(turn_around(@question.prompt().fact), @question.earlier, @answer, :sister)
 }

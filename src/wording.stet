@@ -65,6 +65,11 @@ table readdress_word(word: Str) -> Str {
   else    => word
 }
 
+// Turns a sentence that she'd write to her sister into one that her sister writes back.
+pub fn turn_around(template: Str) -> Text {
+  template.split(' ').map(word => if word == "me" { "you" } else { word }).join(" ")
+}
+
 // Goes through the lines in turn, so that none is repeated until they've all been used.
 pub fn nth(lines: [Str], count: Size) -> Text { lines[count % lines.size] }
 
@@ -100,3 +105,4 @@ test "she never repeats a remark in the first person" {
 
 expect readdress("Their ex left them for $2.") == "Your ex left you for $2."
 expect readdress("They waited for me $1.") == "You waited for her $1."
+expect turn_around("They waited for me $1.") == "They waited for you $1."
