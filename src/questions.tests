@@ -25,6 +25,19 @@ test "a follow-up uses what you said" {
   expect duet.follow_up()?.text() == "How long did you and your mother hold the last note?"
 }
 
+fn told(topic: Topic, earlier: [Remark], answer: Remark) -> Text {
+  Fact { question: Question { topic, earlier }, answer }.told_to_sister()
+}
+
+test "she doesn't add that a gift worked, that a fear gets bad or that you stayed to the end" {
+  expect told(:crying, [:birthday, :love, :mother], :crowbar)
+    == "To cheer them up, their mother gave them a crowbar."
+  expect told(:fears, [:goose, :birthday], :bath)
+    == "They hide from the extremely angry goose in the bath."
+  expect told(:waiting, [:kettle, :only_twice], :love)
+    == "They went through with meeting me for love."
+}
+
 test "a topic runs to four questions" { expect all_questions(each(Topic.all)).size == 4 }
 
 test "each question asks in so many words for the kind that it wants, and for no other" {
