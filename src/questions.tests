@@ -81,6 +81,67 @@ test "a fact quotes your answer once, and an earlier answer only if the question
   }
 }
 
+// These only hold a sentence together, or say that she has it from you.
+const linking_words = "they their them it this that there a the is was were of for with by to on "
+  + "then afterwards since apparently turns out"
+
+// Whether a fact's word may stand for this word of its question.
+table rewords(word: Str, asked: Str) -> Bool {
+  "latest"            | "last"                   => true
+  "wedding"           | "married"                => true
+  "ran"               | "run"                    => true
+  "put" or "away"     | "prison"                 => true
+  "cellmate"          | "cell"                   => true
+  "sang"              | "sing"                   => true
+  "held"              | "hold"                   => true
+  "gave" or "present" | "give"                   => true
+  "row"               | "fall"                   => true
+  "buyer"             | "bought"                 => true
+  "took" or "place"   | "where"                  => true
+  "cried"             | "cry"                    => true
+  "dried"             | "dry"                    => true
+  "spent"             | "spend"                  => true
+  "did"               | "do"                     => true
+  "greatest"          | "most"                   => true
+  "fear"              | "afraid"                 => true
+  "began"             | "first"                  => true
+  "had"               | "got"                    => true
+  "got" or "came"     | "get"                    => true
+  "waited"            | "waiting"                => true
+  "went"              | "go" or "keep" or "hand" => true
+  "knew"              | "know"                   => true
+  "work"              | "gave"                   => true
+  "fought" or "back"  | "fight"                  => true
+  "made"              | "make"                   => true
+  "dance"             | "dancing"                => true
+  "left"              | "leave"                  => true
+  "gone"              | "has"                    => true
+  _                   | _                        => is_form_of(word, asked)
+}
+
+fn is_form_of(word: Str, stem: Str) -> Bool {
+  word.strip_prefix(stem) is some("" | "s" | "d" | "ed" | "ing")
+}
+
+fn words_of(template: Str) -> List<Text> {
+  template.lower_ascii()
+    .split_in(ascii_set(" ,.?$1234"))
+    .filter(word => word != "")
+    .map(word => "{word}")
+}
+
+// Returns the words of the fact that its question doesn't account for.
+fn added_words(prompt: Prompt) -> List<Text> {
+  asked = words_of(prompt.ask)
+  words_of(prompt.fact).filter(word => {
+    not linking_words.words().has(word) and not asked.any(other => rewords(word, other))
+  })
+}
+
+test "besides your answer, a fact has no word that its question didn't supply" {
+  expect Topic.all.flat_map(topic => topic.script.flat_map(added_words)) == []
+}
+
 // Each question is followed by the fact that her sister would be told. If you change a topic, read
 // the new lines before you save them: a fact may say only what the question and its answer did.
 const reviewed_topics: [u8] = embed "golden/topics.txt"
