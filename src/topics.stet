@@ -240,7 +240,7 @@ const crying_script: Script = [
   Prompt {
     wants: :thing,
     ask: "What did $3 give you, to cheer you up?",
-    fact: "What finally cheered them up was $4.",
+    fact: "To cheer them up, $3 gave them $4.",
     homely: (:charmed, "$4 would work on me. Just so you know."),
     grand: (:impressed, "$4! I should cry more."),
     shady: (:alarmed, "$4. And that cheered you up."),
@@ -337,7 +337,7 @@ const fears_script: Script = [
   Prompt {
     wants: :place,
     ask: "Where do you go to hide from $1?",
-    fact: "When it gets bad, they hide $3.",
+    fact: "They hide from $1 $3.",
     homely: (:charmed, "$3. Is there room for two? Sorry. Ignore that."),
     grand: (:impressed, "$3! I use the stationery cupboard."),
     shady: (:puzzled, "$3. And that's the less frightening option."),
@@ -407,7 +407,7 @@ const waiting_script: Script = [
   Prompt {
     wants: :reason,
     ask: "Why did you go through with meeting me?",
-    fact: "In the end they stayed $3.",
+    fact: "They went through with meeting me $3.",
     homely: (:charmed, "$3. Oh. I'm going to look at this radish for a bit."),
     grand: (:puzzled, "$3. That's a lot of pressure for a Tuesday."),
     shady: (:alarmed, "$3. I'd hoped it was my photo."),

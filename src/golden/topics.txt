@@ -51,7 +51,7 @@ Why were you crying last Christmas? For love.
 Who came to dry your tears? My mother.
   Their tears were dried by their mother.
 What did your mother give you, to cheer you up? The family tortoise.
-  What finally cheered them up was the family tortoise.
+  To cheer them up, their mother gave them the family tortoise.
 # holidays
 Where did you spend your last holiday? At the coronation.
   They spent their last holiday at the coronation.
@@ -76,7 +76,7 @@ What are you most afraid of? The family tortoise.
 When did you first become afraid of the family tortoise? Last Christmas.
   The fear began last Christmas.
 Where do you go to hide from the family tortoise? At the coronation.
-  When it gets bad, they hide at the coronation.
+  They hide from the family tortoise at the coronation.
 How many times has the fire brigade had to coax you out? Only twice.
   The fire brigade has had to coax them out only twice.
 # coat
@@ -94,7 +94,7 @@ How long were you waiting for me outside? For about ten minutes.
 How many times did you nearly go home, before I came? Only twice.
   They nearly went home only twice.
 Why did you go through with meeting me? For love.
-  In the end they stayed for love.
+  They went through with meeting me for love.
 When did you know that you wanted to meet me? Last Christmas.
   They knew that they wanted to meet me last Christmas.
 # scar
