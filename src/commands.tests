@@ -44,6 +44,11 @@ test "a plate's words may have any punctuation, such as the brackets that the sc
     == :play(:pick_up(0))
 }
 
+test "a plate's words may have another keyboard's quotes, dashes and spaces" {
+  line = each("«my mother»", "„my mother“", "¡my mother!", "my mother—", "my\u{a0}mother")
+  expect parse(line, Evening(7).belt) == :play(:pick_up(0))
+}
+
 test "it takes all of a plate's words, and no others" {
   expect parse(each("mother", "my", "not my mother", "my mother 2", "()"), Evening(7).belt)
     == :unknown
