@@ -1,3 +1,4 @@
+import unicode
 import ./belt { Dish }
 import ./evening { Evening }
 import ./remarks { Remark }
@@ -47,6 +48,17 @@ test "a plate's words may have any punctuation, such as the brackets that the sc
 test "a plate's words may have another keyboard's quotes, dashes and spaces" {
   line = each("«my mother»", "„my mother“", "¡my mother!", "my mother—", "my\u{a0}mother")
   expect parse(line, Evening(7).belt) == :play(:pick_up(0))
+}
+
+// U+FFFD is a symbol, but it stands for bytes that weren't text, which may have been a word.
+test "any punctuation, symbol or space may go with a plate's words, and nothing else may" {
+  belt = Evening(7).belt
+  for code in 0..0x2_0000 {
+    c = Char.of(u32(code)) else continue
+    is_mark = unicode.category(c).label[0] is 'P' | 'S' | 'Z' and c != '\u{fffd}'
+    expected: Command = if is_mark or c.is_space() { :play(:pick_up(0)) } else { :unknown }
+    expect (code, parse("my{c} mother", belt)) == (code, expected)
+  }
 }
 
 test "it takes all of a plate's words, and no others" {
