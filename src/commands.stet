@@ -1,4 +1,5 @@
 // Reads a line that the player typed.
+import unicode
 import ./belt { Belt, Plate, Position, reach }
 import ./evening { Move }
 
@@ -36,13 +37,15 @@ fn name(plate: Plate) -> Text {
   }
 }
 
-const punctuation = ascii_set_where(c => not c.is_letter() and not c.is_digit())
-
-// Some keyboards put these in by themselves.
-const typeset_marks: [Str] = ["‘", "’", "“", "”", "…"]
+// This takes the place of bytes that aren't UTF-8. It's a symbol, but they may have been a word.
+const unreadable: Char = '\u{fffd}'
 
 fn without_punctuation(text: Str) -> Text {
-  var words = text.split_in(punctuation).join("")
-  for mark in typeset_marks { words = words.replace(mark, "") }
+  var words = ""
+  for c in text.chars {
+    is_punctuation = c.is_space() or (unicode.is_punctuation_or_symbol(c) and c != unreadable)
+    if not is_punctuation { words.push_char(c) }
+  }
+
   words
 }
