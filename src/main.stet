@@ -17,13 +17,54 @@ Options is cli.Cli { seed as "--seed N" }
 // Seeds that the game picks are short enough to type.
 const random_seeds = 1_000_000
 
+// There's no other way to spend a turn.
+claim never uses Evening.play except [obey]
+claim never uses obey except [play]
+
 // Prints the lines, and a blank one after them.
 fn show(lines: Str) { Console.print(lines) }
 
+// Does what the line says, and returns false if that's to leave.
+fn obey(edit evening: Evening, line: [u8]) -> Bool {
+  require not evening.is_over()
+
+  // The whole line is read, against the plates that are in front of you.
+  claim commands.parse.calls.size == 1
+  claim before commands.parse(text, belt) { text == line.utf8_lossy() and belt == old evening.belt }
+
+  // A move takes one turn, and is the one that's played. Any other line changes nothing.
+  claim before Evening.play(_, move) { last commands.parse returned :play(named) and named == move }
+  claim if last commands.parse returned :play(_) {
+    evening.turns_left == old evening.turns_left - 1
+  } else {
+    evening == old evening
+  }
+
+  claim result == not (last commands.parse returned :leave)
+
+  match commands.parse(line.utf8_lossy(), evening.belt) {
+    :play(move) => {
+      turn = evening.play(move)
+      show(narration.turn(turn, evening))
+      if not evening.is_over() { show(display.counter(evening)) }
+    }
+    :questions => show(display.open_questions(evening.talk.open))
+    :help => show(display.help())
+    :unknown => show("That isn't within reach. Type 1 to 6, wait, questions, help or leave.\n")
+    :leave => return false
+  }
+
+  true
+}
+
 // Plays until the restaurant closes, the player leaves or the input ends.
 fn play(edit evening: Evening) {
-  // A turn is only ever spent on the move that your latest line named.
-  claim before Evening.play(_, move) { last commands.parse returned :play(named) and named == move }
+  // Each line that you type is obeyed once, before the next is read.
+  claim before obey(_, line) {
+    last io.Reader.read_line returned some(typed)
+      and typed == line
+      and obey.calls.size + 1 == io.Reader.read_line.calls.size
+  }
 
   var input = io.stdin()
   show(narration.opening(evening.talk))
@@ -31,18 +72,10 @@ fn play(edit evening: Evening) {
   show(display.counter(evening))
 
   while not evening.is_over() {
+    invariant obey.calls.size == io.Reader.read_line.calls.size
+
     line = input.read_line() else return
-    match commands.parse(line.utf8_lossy(), evening.belt) {
-      :play(move) => {
-        turn = evening.play(move)
-        show(narration.turn(turn, evening))
-        if not evening.is_over() { show(display.counter(evening)) }
-      }
-      :questions => show(display.open_questions(evening.talk.open))
-      :help => show(display.help())
-      :unknown => show("That isn't within reach. Type 1 to 6, wait, questions, help or leave.\n")
-      :leave => return
-    }
+    if not obey(edit evening, line) { return }
   }
 }
 
