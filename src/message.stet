@@ -7,10 +7,15 @@ import ./topics { Mood }
 import ./wording { nth, uncapitalize }
 
 pub fn exchange(facts: [Fact], strays: [Remark]) -> Text {
-  // Her message is worded from all that she heard, and neither sister mentions any other fact.
-  claim any message(told, quoted, _) returned _ { told == facts and quoted == strays }
+  // Her message and her verdict come from all that she heard.
+  claim any message(told, quoted, decided) returned _ {
+    told == facts and quoted == strays and decided == verdict(facts, strays.size)
+  }
+
+  // Neither sister mentions any other fact, or a question that you didn't answer.
   claim before Fact.told_to_sister(fact) { facts.has(fact) }
   claim before Fact.repeated_by_sister(fact) { facts.has(fact) }
+  claim never uses wording.fill except [Fact.told_to_sister, Fact.repeated_by_sister]
 
   decision = verdict(facts, strays.size)
   rule("Later, on the bus")
