@@ -153,6 +153,38 @@ test "take away what you conveyed, and only her feelings are left" (
   check_only_conveyed(facts, strays)
 }
 
+// The order that NOTES.md gives.
+fn strongest_mood(facts: [Fact]) -> Mood? {
+  [Mood.alarmed, :puzzled, :impressed, :charmed].first_where(mood => {
+    facts.any(fact => fact.mood() == mood)
+  })
+}
+
+test "each topic is printed in the order that you told it, with her strongest feeling about it" (
+  seed: u64,
+  moves: [Move; turns_per_evening],
+) {
+  var evening = Evening(seed)
+  for move in moves { _ = evening.play(move) }
+
+  facts = evening.talk.facts
+  page = exchange(facts, evening.talk.strays)
+  printed = page.split_text("\n\n").list()[2..].map(unwrapped)
+
+  // You first spoke of a topic when you answered its first question.
+  for at, first in facts.filter(fact => fact.question.earlier.is_empty()) {
+    on_topic = facts.filter(fact => fact.question.topic == first.question.topic)
+    story = on_topic.map(fact => fact.told_to_sister()).join(" ")
+    expect reviewed_feelings.any(((mood, feeling)) => {
+      mood == strongest_mood(on_topic) and printed[at].trim_prefix("Nora ") == "{story} {feeling}"
+    })
+  }
+
+  if facts.last_where(fact => fact.mood() == strongest_mood(facts)) is some(fact) {
+    expect meaning(:bea, repeated_by_bea(page)) == meaning(:nora, fact.told_to_sister())
+  }
+}
+
 test "nothing is cut from a message that has every topic and twenty stray remarks" {
   tone = each(Tone.all)
   facts = Topic.all.map(topic => {
