@@ -1,4 +1,5 @@
 import ./helpers { all_facts, all_questions, first_answer }
+import ./remarks { Tone }
 import ./wording { fill }
 
 fn opening_fact(topic: Topic, answer: Remark) -> Fact {
@@ -142,6 +143,12 @@ test "besides your answer, a fact has no word that its question didn't supply" {
   expect Topic.all.flat_map(topic => topic.script.flat_map(added_words)) == []
 }
 
+fn expect_lines(lines: [Text], file: [u8]) {
+  reviewed = file.utf8() else panic("it's text")
+  for at, line in reviewed.lines() { expect lines.get(at) == line }
+  expect lines.size == reviewed.lines().size
+}
+
 // Each question is followed by the fact that her sister would be told. If you change a topic, read
 // the new lines before you save them: a fact may say only what the question and its answer did.
 const reviewed_topics: [u8] = embed "golden/topics.txt"
@@ -157,9 +164,26 @@ test "each topic's questions and facts read as they did when they were reviewed"
     }
   }
 
-  reviewed = reviewed_topics.utf8() else panic("it's text")
-  for at, line in reviewed.lines() { expect lines.get(at) == line }
-  expect lines.size == reviewed.lines().size
+  expect_lines(lines, reviewed_topics)
+}
+
+// How each tone of answer goes down, which decides your score, and what she says to it. If you
+// change one, read it against every remark of that kind and tone before you save it.
+const reviewed_reactions: [u8] = embed "golden/reactions.txt"
+
+test "each of her moods and replies is as it was when it was reviewed" {
+  var lines = List<Text>()
+  for question in Topic.all.flat_map(all_questions) {
+    lines.push(question.text())
+    for tone in Tone.all {
+      answer =
+        Remark.all.first_where(remark => remark.tone == tone and remark.answers(question.wants()))
+      fact = Fact { question, answer: answer else panic("there's one in each tone") }
+      lines.push("  {fact.answer.said}: ({fact.mood()}) {fact.reply()}")
+    }
+  }
+
+  expect_lines(lines, reviewed_reactions)
 }
 
 table without_person(word: Str) -> Str {
