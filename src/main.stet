@@ -66,6 +66,11 @@ fn play(edit evening: Evening) {
       and obey.calls.size + 1 == io.Reader.read_line.calls.size
   }
 
+  // Only you can cut the evening short.
+  claim if succeeds {
+    evening.is_over() or last obey returned false or last io.Reader.read_line returned none
+  }
+
   var input = io.stdin()
   show(narration.opening(evening.talk))
   show(display.help())
@@ -87,6 +92,9 @@ fn go_on_date(edit evening: Evening) {
       facts == evening.talk.facts and strays == evening.talk.strays and show(text) called
     }
   }
+
+  // That's the evening that you played, since no other is begun.
+  claim never uses Evening.new
 
   play(edit evening)
   show(narration.parting(evening))
