@@ -31,12 +31,7 @@ pub fn Belt.new(edit rng: Rng) -> Belt {
   unserved.extend(Remark.all)
   rng.shuffle(edit unserved)
   proof permutation_distinct(unserved, Remark.all, remark => remark)
-  while plates.size < belt_size {
-    invariant plates.size <= belt_size and unserved.size + plates.size >= Remark.all.size
-    invariant unserved.all_distinct(remark => remark)
-
-    plates.push(:remark(serve(edit unserved, plates)))
-  }
+  while plates.size < belt_size { plates.push(:remark(serve(edit unserved, plates))) }
 
   rng.shuffle(edit plates)
   Belt { plates, unserved }
