@@ -43,33 +43,38 @@ For every turn of every evening:
   within reach again in five turns at most.
 - A gap is filled with a remark that hasn't been on the belt that evening. The chef never runs out,
   and working out a turn can't crash. Putting it into words is only tested.
-- A turn is spent only on the move that your latest line was read as. Reading it is only tested.
+- Each line that you type is read once, and whole. A move takes one turn, any other line takes
+  none, and there's no other way to spend one. The date goes on for twenty turns unless you leave or
+  the input ends. Which lines are read as which moves is only tested.
 
 For her message:
 - When the date ends, a message is shown that's worded from just the facts and stray remarks that
   she heard. The exception is input that can't be read, which stops the game.
 - Its paragraphs have each fact's sentence and each stray remark, word for word, and neither sister
-  words any other fact. The facts are sorted into one group for each topic, in the order that you
-  told them. The sentences themselves, the stock lines around them and the layout are only tested.
-- Her verdict is a second date just when you have 14 points, which takes at least seven answers that
-  she liked. The banner that announces it is only tested.
+  words any other fact, or any question. The facts are sorted into one group for each topic. The
+  order that they're printed in, the sentences themselves, the stock lines around them and the
+  layout are only tested.
+- Her verdict counts all that she heard. It's a second date just when you have 14 points, which
+  takes at least seven answers that she liked. Which answers she likes, and the banner that
+  announces the verdict, are only tested.
 
 ## What's only tested
 - Grammar. Each remark's kinds are compared with what its words suggest, and each question's with
   its wording. Every pairing makes whole sentences.
 - Her sentences. A fact quotes your answer, and an earlier one only if the question was about it.
-  Her sister gets the same fact as you saw, but for the pronouns.
+  Its other words are the question's, or come from a list of rewordings and linking words. Her
+  sister gets the same fact as you saw, but for the pronouns, and repeats it with the same meaning.
 - The printed message. Take away what you conveyed, and only stock lines about her feelings are
-  left.
+  left. Each topic is in the order that you told it, and ends with her strongest feeling.
 - The screen. A simulated player, who sees only what's printed, checks the order of the questions,
   that a number says the words beside it, and that the plates come round as shown.
 - The commands, the banner for each verdict, that the chef serves the scarcest kind, that no topic
-  is raised twice, and that a tactful player can get a second date.
+  is raised twice, and that a tactful player gets a second date with seeds 0 to 99.
 
 No test can tell what a sentence means. That a fact says no more than its question and answer did,
 and that a stock line says nothing about you, were judged by reading them. The tests keep the copies
-that were read, in src/golden/topics.txt and src/message.tests, so a change has to be made there
-too. Her replies, and the mood that each answer puts her in, have only a few samples checked.
+that were read, in src/golden/ and src/message.tests, so a change has to be made there too. That
+goes for her replies as well, and for the mood that each answer puts her in.
 
 The remarks are in src/remarks.stet, her questions in src/topics.stet, and a turn in
 src/evening.stet.
