@@ -26,6 +26,7 @@ pub type Belt { pub readonly plates: List<Plate>, pub readonly unserved: List<Re
 pub fn Belt.new(edit rng: Rng) -> Belt {
   claim never panics
   claim result.unserved.size >= Remark.all.size - belt_size
+  claim never uses Remark.answers
 
   var unserved = List<Remark>(), plates = Dish.all.map(dish => Plate.dish(dish))
   unserved.extend(Remark.all)
@@ -57,6 +58,7 @@ pub fn Belt.pick_up(edit self, position: Position) -> Plate {
   claim @plates[position] is :remark(fresh) and (old @unserved).has(fresh)
   claim every remark in @unserved { (old @unserved).has(remark) }
   claim @unserved.size == (old @unserved).size - 1
+  claim never uses Remark.answers
 
   fresh = serve(edit @unserved, @plates[..position] + @plates[position + 1..])
   replace(edit @plates[position], :remark(fresh))
@@ -74,9 +76,10 @@ fn serve(edit unserved: List<Remark>, plates: [Plate]) -> Remark {
   unserved.remove(at)
 }
 
-// Returns how many plates can answer the scarcest of this remark's kinds.
+// Returns how many plates there are of the scarcest of this remark's kinds. What else a plate could
+// answer doesn't count, or a remark would be served less often because others can do its job.
 fn supply(remark: Remark, plates: [Plate]) -> Int {
   counts =
-    remark.kinds.map(kind => plates.count(plate => plate is :remark(other) and other.answers(kind)))
+    remark.kinds.map(kind => plates.count(plate => plate is :remark(other) and other.is_of(kind)))
   counts.min() else panic("every remark has a kind")
 }

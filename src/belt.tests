@@ -6,15 +6,15 @@ fn new_belt(seed: u64) -> Belt {
   Belt(edit rng)
 }
 
-fn Belt.can_answer_anything(self) -> Bool {
-  Kind.all.all(kind => @plates.any(plate => plate is :remark(remark) and remark.answers(kind)))
+fn Belt.has_every_kind(self) -> Bool {
+  Kind.all.all(kind => @plates.any(plate => plate is :remark(remark) and remark.is_of(kind)))
 }
 
-test "a new belt has each dish, no repeats, and an answer to any question" (seed: u64) {
+test "a new belt has each dish, no repeats, and a remark of every kind" (seed: u64) {
   belt = new_belt(seed)
   expect Dish.all.all(dish => belt.plates.has(:dish(dish)))
   expect Set.of(belt.plates).size == 15
-  expect belt.can_answer_anything()
+  expect belt.has_every_kind()
 }
 
 test "in five turns every plate comes within reach twice, and is back where it began" (seed: u64) {
@@ -41,26 +41,26 @@ test "a gap is filled with a remark that hasn't been seen" (seed: u64, positions
   }
 }
 
-test "the chef replaces the only answer to a kind of question" (seed: u64, position: Position) {
+test "the chef replaces the only remark of a kind" (seed: u64, position: Position) {
   var belt = new_belt(seed)
   _ = belt.pick_up(position)
-  expect belt.can_answer_anything()
+  expect belt.has_every_kind()
 }
 
 test "the chef serves a kind that the belt is shortest of" (seed: u64, positions: [Position; 20]) {
   var belt = new_belt(seed)
   for position in positions {
     others = belt.plates[..position] + belt.plates[position + 1..]
-    in_stock = Kind.all.filter(kind => belt.unserved.any(remark => remark.answers(kind)))
+    in_stock = Kind.all.filter(kind => belt.unserved.any(remark => remark.is_of(kind)))
     _ = belt.pick_up(position)
 
     :remark(fresh) = belt.plates[position] else panic("a gap gets a remark")
-    expect fresh.kinds.map(kind => answers_to(kind, others)).min()
-      == in_stock.map(kind => answers_to(kind, others)).min()
+    expect fresh.kinds.map(kind => plates_of(kind, others)).min()
+      == in_stock.map(kind => plates_of(kind, others)).min()
     belt.advance()
   }
 }
 
-fn answers_to(kind: Kind, plates: [Plate]) -> Int {
-  plates.count(plate => plate is :remark(remark) and remark.answers(kind))
+fn plates_of(kind: Kind, plates: [Plate]) -> Int {
+  plates.count(plate => plate is :remark(remark) and remark.is_of(kind))
 }

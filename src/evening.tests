@@ -1,4 +1,5 @@
 import ./belt { Plate, reach }
+import ./helpers { expect_lines }
 
 // A second account of the rules, from the words of the spec. It tells what a remark can answer from
 // the words of the question, and sees the belt as a ring that stays put while you move along it.
@@ -80,4 +81,36 @@ test "she raises each of the fourteen topics once" (seed: u64) {
 
   topics = evening.talk.open.map(question => question.topic)
   expect topics.size == 14 and Set.of(topics).size == 14
+}
+
+fn names(plates: [Plate]) -> Text {
+  plates
+    .map(plate => match plate {
+      :remark(remark) => remark.name
+      :dish(dish) => dish.name
+    })
+    .join(" ")
+}
+
+// Returns the opening belt, and then what fills each gap if you take each position in turn.
+fn dealt(seed: u64) -> List<Text> {
+  var evening = Evening(seed), fresh = List<Plate>()
+  opening = names(evening.belt.plates)
+  for turn in 0..turns_per_evening {
+    position = turn % reach
+    _ = evening.play(:pick_up(position))
+    fresh.push(evening.belt.plates[(position + 12) % 15])
+  }
+
+  ["{seed}: {opening}", "  {names(fresh)}"]
+}
+
+// Players keep seeds to have an evening again, so these mustn't change.
+const recorded_belts: [u8] = embed "golden/belts.txt"
+
+test "a seed deals the belt that it always has" {
+  var lines = List<Text>()
+  for seed in 0..20 { lines.append(dealt(u64(seed))) }
+
+  expect_lines(lines, recorded_belts)
 }

@@ -49,6 +49,12 @@ pub fn heard(
 // Returns the text on one line, so that a sentence can be found wherever it was wrapped.
 pub fn unwrapped(text: Str) -> Text { text.words().list().join(" ") }
 
+pub fn expect_lines(lines: [Text], file: [u8]) {
+  reviewed = file.utf8() else panic("it's text")
+  for at, line in reviewed.lines() { expect lines.get(at) == line }
+  expect lines.size == reviewed.lines().size
+}
+
 // Returns the moves of a player who always gives the answer that she'd like best, or else waits.
 pub fn tactful_moves(seed: u64) -> List<Move> {
   var evening = Evening(seed), moves = List<Move>()

@@ -1,4 +1,4 @@
-import ./helpers { all_facts, all_questions, first_answer }
+import ./helpers { all_facts, all_questions, expect_lines, first_answer }
 import ./remarks { Tone }
 import ./wording { fill }
 
@@ -141,12 +141,6 @@ fn added_words(prompt: Prompt) -> List<Text> {
 
 test "besides your answer, a fact has no word that its question didn't supply" {
   expect Topic.all.flat_map(topic => topic.script.flat_map(added_words)) == []
-}
-
-fn expect_lines(lines: [Text], file: [u8]) {
-  reviewed = file.utf8() else panic("it's text")
-  for at, line in reviewed.lines() { expect lines.get(at) == line }
-  expect lines.size == reviewed.lines().size
 }
 
 // Each question is followed by the fact that her sister would be told. If you change a topic, read

@@ -92,12 +92,14 @@ pub table Remark | kinds: [Kind]     | tone: Tone | said: Str {
   coast_clear    | [:duration]       | :shady     | "Until the coast was clear"
 }
 
-pub fn Remark.answers(self, kind: Kind) -> Bool { @kinds.has(kind) }
+pub fn Remark.is_of(self, kind: Kind) -> Bool { @kinds.has(kind) }
+
+pub fn Remark.answers(self, kind: Kind) -> Bool { @is_of(kind) }
 
 test "there are remarks of every kind in every tone" {
   kind = each(Kind.all)
   tone = each(Tone.all)
-  expect Remark.all.count(remark => remark.answers(kind) and remark.tone == tone) >= 3
+  expect Remark.all.count(remark => remark.is_of(kind) and remark.tone == tone) >= 3
 }
 
 test "no two remarks read alike" {
