@@ -1,5 +1,5 @@
 import ./belt { Plate, reach }
-import ./helpers { expect_lines }
+import ./helpers { answers_by_ear, expect_lines }
 
 // A second account of the rules, from the words of the spec. It tells what a remark can answer from
 // the words of the question, and sees the belt as a ring that stays put while you move along it.
@@ -13,8 +13,7 @@ type Model {
 
 fn Model.say(edit self, remark: Remark) {
   for at in reverse 0..@open.size {
-    text = " {@open[at].text().lower_ascii()}"
-    if remark.kinds.any(kind => text.contains(" {kind.words} ")) {
+    if answers_by_ear(remark, @open[at].text()) {
       @facts.push(Fact { question: @open.remove(at), answer: remark })
       return
     }

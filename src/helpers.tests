@@ -3,8 +3,27 @@ import ./belt { reach }
 import ./description { warmth }
 import ./evening { Evening, Move }
 import ./questions { Fact, Question }
-import ./remarks { Remark }
+import ./remarks { Kind, Remark }
 import ./topics { Topic }
+
+// The words that ask for a remark of this kind, as README.md gives them.
+fn asking_words(kind: Kind) -> List<Str> {
+  match kind {
+    :person => ["who", "what"]
+    :thing => ["what"]
+    :place => ["where", "when"]
+    :time => ["when"]
+    :reason => ["why"]
+    :duration => ["how long"]
+    :times => ["how many times"]
+  }
+}
+
+// A second opinion on whether a remark can answer a question, from the question's words.
+pub fn answers_by_ear(remark: Remark, question: Str) -> Bool {
+  text = " {question.lower_ascii()}"
+  remark.kinds.any(kind => asking_words(kind).any(words => text.contains(" {words} ")))
+}
 
 pub fn first_fact(topic: Topic, answer: Remark) -> Fact {
   Fact { question: Question { topic }, answer }

@@ -1,5 +1,5 @@
 // A player who knows the rules, and checks the game against them by nothing but what it prints.
-import ./helpers { unwrapped }
+import ./helpers { answers_by_ear, unwrapped }
 import ./remarks { Remark }
 
 // What's shown before a move, and what's told once it has been made.
@@ -104,7 +104,7 @@ fn check_mouthful(plate: Str, story: Str) {
 fn Player.say(edit self, plate: Str, story: Str) {
   expect story.starts_with("You {plate}")
   remark = Remark.all.first_where(each => "\"{each.said}.\"" == plate) else panic("no such remark")
-  at = @open.find_last_where(question => can_answer(remark, question)) else {
+  at = @open.find_last_where(question => answers_by_ear(remark, question)) else {
     expect not story.contains("[Nora is")
     return
   }
@@ -117,8 +117,4 @@ fn Player.say(edit self, plate: Str, story: Str) {
   }
 
   @open.remove(at)
-}
-
-fn can_answer(remark: Remark, question: Str) -> Bool {
-  remark.kinds.any(kind => " {question.lower_ascii()}".contains(" {kind.words} "))
 }

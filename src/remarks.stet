@@ -96,6 +96,21 @@ pub fn Remark.is_of(self, kind: Kind) -> Bool { @kinds.has(kind) }
 
 pub fn Remark.answers(self, kind: Kind) -> Bool { @is_of(kind) }
 
+// A remark answers its own kinds. Whatever answers "who" answers "what" too, and whatever answers
+// "where" answers "when".
+claim every remark: Remark {
+  remark.kinds.all(kind => remark.answers(kind))
+    and (remark.answers(:thing) or not remark.answers(:person))
+    and (remark.answers(:time) or not remark.answers(:place))
+}
+
+// It goes no further, so an object doesn't answer "who", nor a plain time "where".
+claim every remark: Remark, kind: Kind {
+  if remark.answers(kind) and not remark.kinds.has(kind) {
+    (remark.kinds == [:person] and kind == :thing) or (remark.kinds == [:place] and kind == :time)
+  }
+}
+
 test "there are remarks of every kind in every tone" {
   kind = each(Kind.all)
   tone = each(Tone.all)

@@ -1,5 +1,7 @@
-// A second opinion on what each remark can answer, from its words alone. A new remark may need a
-// word added to one of these lists.
+import ./helpers { answers_by_ear }
+
+// A second opinion on each remark's kinds, from its words alone. A new remark may need a word added
+// to one of these lists.
 const counts: [Str] = ["once", "twice", "times"]
 const spans: [Str] = ["minutes", "days", "years", "life"]
 const animals: [Str] = ["tortoise", "racehorse", "goose"]
@@ -37,8 +39,14 @@ fn kinds_by_grammar(said: Str) -> List<Kind> {
 
 fn has_any(words: [Str], wanted: [Str]) -> Bool { words.any(word => wanted.has(word)) }
 
+test "a remark is of just the kinds that its words suggest" {
+  remark = each(Remark.all)
+  expect Kind.all.filter(kind => remark.is_of(kind)) == kinds_by_grammar(remark.said)
+  expect not remark.kinds.is_empty()
+}
+
 test "a remark answers just the kinds of question that its words can" {
   remark = each(Remark.all)
-  expect Kind.all.filter(kind => remark.answers(kind)) == kinds_by_grammar(remark.said)
-  expect not remark.kinds.is_empty()
+  expect Kind.all.filter(kind => remark.answers(kind))
+    == Kind.all.filter(kind => answers_by_ear(remark, "{kind.words} was it?"))
 }
