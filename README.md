@@ -20,6 +20,13 @@ about you. You have twenty turns to earn a second date.
 Three plates go by each turn, and the belt comes round in five. She asks nothing while you chew, so
 eating keeps a question on top until the answer that you want arrives.
 
+Each question asks who, what, where, when, why, how long or how many times, and only the grammar has
+to fit, however little sense it makes. Every person answers "what" as well as "who", so "My mother"
+can be what you're most afraid of. Every place answers "when" as well as "where", so "In the bath"
+can be when you last cried. It doesn't go the other way: an object doesn't answer "who", nor a plain
+time such as "Last Christmas" "where". An animal answers both "who" and "what", and an event such as
+"At my trial" both "when" and "where".
+
 With `--seed 7`, press Enter and then type `only twice`:
 
     You   "Only twice."

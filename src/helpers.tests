@@ -30,7 +30,7 @@ pub fn first_fact(topic: Topic, answer: Remark) -> Fact {
 }
 
 pub fn first_answer(question: Question) -> Remark {
-  Remark.all.first_where(remark => remark.answers(question.wants())) else panic("none")
+  Remark.all.first_where(remark => remark.is_of(question.wants())) else panic("none")
 }
 
 // Returns each of the topic's questions, as she'd reach it if you always gave the first answer.

@@ -109,8 +109,10 @@ test "her message is about all that you said, whenever you leave" (
 
 test "her message quotes the remarks that answered nothing" with scenarios {
   with_game(() => {
-    text = unwrapped(transcript(7, ["my mother", "for the insurance money"]))
-    expect text.contains(`in answer to nothing: "My mother." "For the insurance money." I keep`)
+    text = unwrapped(transcript(7, ["for the insurance money", "until the coast was clear"]))
+    expect text.contains(
+      `in answer to nothing: "For the insurance money." "Until the coast was clear." I keep`
+    )
     expect text.contains("answered nothing 2")
   })
 }

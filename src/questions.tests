@@ -171,7 +171,7 @@ test "each of her moods and replies is as it was when it was reviewed" {
     lines.push(question.text())
     for tone in Tone.all {
       answer =
-        Remark.all.first_where(remark => remark.tone == tone and remark.answers(question.wants()))
+        Remark.all.first_where(remark => remark.tone == tone and remark.is_of(question.wants()))
       fact = Fact { question, answer: answer else panic("there's one in each tone") }
       lines.push("  {fact.answer.said}: ({fact.mood()}) {fact.reply()}")
     }

@@ -14,7 +14,8 @@ pub table Kind | words: Str {
 // A remark's flavour. No tone is good or bad in itself: each question takes each tone its own way.
 pub type Tone = homely | grand | shady
 
-// `said` is in your own words, without its full stop.
+// `kinds` is what the chef stocks it as, and it may answer more than that. `said` is in your own
+// words, without its full stop.
 pub table Remark | kinds: [Kind]     | tone: Tone | said: Str {
   only_twice     | [:times]          | :homely    | "Only twice"
   just_once      | [:times]          | :homely    | "Just the once"
@@ -94,7 +95,13 @@ pub table Remark | kinds: [Kind]     | tone: Tone | said: Str {
 
 pub fn Remark.is_of(self, kind: Kind) -> Bool { @kinds.has(kind) }
 
-pub fn Remark.answers(self, kind: Kind) -> Bool { @is_of(kind) }
+pub fn Remark.answers(self, kind: Kind) -> Bool {
+  match kind {
+    :thing => @is_of(:thing) or @is_of(:person)
+    :time => @is_of(:time) or @is_of(:place)
+    else => @is_of(kind)
+  }
+}
 
 // A remark answers its own kinds. Whatever answers "who" answers "what" too, and whatever answers
 // "where" answers "when".
@@ -123,6 +130,8 @@ test "no two remarks read alike" {
 
 test "some remarks answer two kinds of question" {
   expect Kind.all.filter(kind => Remark.only_twice.answers(kind)) == [:times]
+  expect Kind.all.filter(kind => Remark.mother.answers(kind)) == [:person, :thing]
+  expect Kind.all.filter(kind => Remark.bath.answers(kind)) == [:time, :place]
   expect Kind.all.filter(kind => Remark.goose.answers(kind)) == [:person, :thing]
   expect Kind.all.filter(kind => Remark.trial.answers(kind)) == [:time, :place]
 }
