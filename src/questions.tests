@@ -39,6 +39,26 @@ test "she doesn't add that a gift worked, that a fear gets bad or that you staye
     == "They went through with meeting me for love."
 }
 
+fn replied(topic: Topic, earlier: [Remark], answer: Remark) -> Text {
+  Fact { question: Question { topic, earlier }, answer }.reply()
+}
+
+test "she names the person that you stole, baked, sold or fought with" {
+  expect replied(:prison, [:only_twice], :archbishop)
+    == "However did you get an archbishop out of the door?"
+  expect told(:cooking, [:archbishop], :ten_minutes)
+    == "They baked the archbishop for about ten minutes."
+  expect told(:cooking, [:archbishop, :ten_minutes], :mother)
+    == "Then they served the archbishop to their mother."
+  expect replied(:selling, [:keith, :mother, :bath], :love)
+    == "For love. Oh, I want to go and buy your uncle Keith back for you."
+  expect replied(:scar, [:bath, :mother], :archbishop) == "You just had an archbishop to hand."
+}
+
+test "a person that you used as a weapon didn't fight beside you" {
+  expect told(:scar, [:bath, :goose], :mother) == "They fought back, armed with their mother."
+}
+
 test "a topic runs to four questions" { expect all_questions(each(Topic.all)).size == 4 }
 
 test "each question asks in so many words for the kind that it wants, and for no other" {
