@@ -34,8 +34,10 @@ pub fn first_answer(question: Question) -> Remark {
 }
 
 // Returns each of the topic's questions, as she'd reach it if you always gave the first answer.
-pub fn all_questions(topic: Topic) -> List<Question> {
-  var questions = List<Question>(), next: Question? = Question { topic }
+pub fn all_questions(topic: Topic) -> List<Question> { questions_from(Question { topic }) }
+
+pub fn questions_from(take first: Question?) -> List<Question> {
+  var questions = List<Question>(), next = first
   while next is some(question) {
     questions.push(question)
     next = Fact { question, answer: first_answer(question) }.follow_up()
@@ -45,11 +47,11 @@ pub fn all_questions(topic: Topic) -> List<Question> {
 }
 
 // Returns the fact that each of the topic's questions makes with each remark that can answer it.
-pub fn all_facts(topic: Topic) -> List<Fact> {
-  all_questions(topic).flat_map(question => {
-    answers = Remark.all.filter(remark => remark.answers(question.wants()))
-    answers.map(answer => Fact { question, answer })
-  })
+pub fn all_facts(topic: Topic) -> List<Fact> { all_questions(topic).flat_map(facts_from) }
+
+pub fn facts_from(question: Question) -> List<Fact> {
+  answers = Remark.all.filter(remark => remark.answers(question.wants()))
+  answers.map(answer => Fact { question, answer })
 }
 
 // Returns this many facts of each mood.

@@ -1,4 +1,6 @@
-import ./helpers { all_facts, all_questions, expect_lines, first_answer }
+import ./helpers {
+  all_facts, all_questions, expect_lines, facts_from, first_answer, questions_from,
+}
 import ./remarks { Tone }
 import ./wording { fill }
 
@@ -84,6 +86,42 @@ test "every answer to every question makes whole sentences, and the fact has the
       expect not words.any(word => word is "they" | "them" | "their" | "i" | "me" | "my")
     }
   }
+}
+
+// Returns what she says and writes about this fact, and about any answer to its follow-ups.
+fn lines_after(fact: Fact) -> List<Text> {
+  questions = questions_from(fact.follow_up())
+  facts = [fact] + questions.flat_map(facts_from)
+  questions.map(question => question.text())
+    + facts.map(each => each.reply())
+    + facts.map(each => each.told_to_sister())
+}
+
+// In these, "it" has been read and isn't your answer.
+const harmless_its: [Str] = [
+  "comes round on the belt, I'll deal with it",  // the situation
+  "It's always just as you've relaxed, isn't it?",
+  "It's amazing what turns up",
+  "It's nice when a family",
+  "Life's too short, isn't it?",
+  "it was a cat flap",
+  "it was always the thermostat",
+  "it was only a matter of time",
+  "if it comes to it",
+  "what it took to replace you",
+  "who I was afraid it would be",
+]
+
+fn has_unread_it(line: Str) -> Bool {
+  var rest: Text = line
+  for phrase in harmless_its { rest = rest.replace(phrase, "") }
+  rest.lower_ascii().split_in(ascii_set(" ,.?!'")).any(word => word is "it" | "its" | "itself")
+}
+
+test "once a person has answered what, she never calls them it" {
+  facts = Topic.all.flat_map(all_facts)
+    .filter(fact => fact.question.wants() == :thing and fact.answer.is_of(:person))
+  expect Set.of(facts.flat_map(lines_after).filter(has_unread_it)).keys() == []
 }
 
 // Returns the numbers of the answers that a template quotes.
