@@ -104,6 +104,8 @@ const harmless_its: [Str] = [
   "It's amazing what turns up",
   "It's nice when a family",
   "Life's too short, isn't it?",
+  "an innocent face. I've been looking at it",
+  "never in the recipe, is it?",
   "it was a cat flap",
   "it was always the thermostat",
   "it was only a matter of time",
@@ -171,6 +173,7 @@ table rewords(word: Str, asked: Str) -> Bool {
   "knew"              | "know"                   => true
   "work"              | "gave"                   => true
   "fought" or "back"  | "fight"                  => true
+  "armed"             | "fight"                  => true
   "made"              | "make"                   => true
   "dance"             | "dancing"                => true
   "left"              | "leave"                  => true

@@ -86,7 +86,7 @@ const prison_script: Script = [
     ask: "What did you steal, to end up in prison?",
     fact: "They were put away for stealing $2.",
     homely: (:charmed, "$2? Oh, that's so sad. You only had to ask."),
-    grand: (:impressed, "$2! However did you get it out of the door?"),
+    grand: (:impressed, "However did you get $2 out of the door?"),
     shady: (:alarmed, "That sounds like the start of a second crime."),
   },
   Prompt {
@@ -206,7 +206,7 @@ const selling_script: Script = [
     wants: :reason,
     ask: "Why did you part with $1?",
     fact: "They parted with $1 $4.",
-    homely: (:charmed, "$4. Oh, I want to go and buy it back for you."),
+    homely: (:charmed, "$4. Oh, I want to go and buy $1 back for you."),
     grand: (:puzzled, "$4. Most people just need the cupboard space."),
     shady: (:impressed, "That's the most honest thing anyone in sales has ever told me."),
   },
@@ -268,7 +268,7 @@ const holidays_script: Script = [
     wants: :thing,
     ask: "What did you bring back as a souvenir?",
     fact: "Their souvenir was $3.",
-    homely: (:charmed, "$3. I'd have picked exactly that."),
+    homely: (:charmed, "$3. I'd have picked exactly the same."),
     grand: (:impressed, "$3! As hand luggage?"),
     shady: (:alarmed, "$3. I usually get fudge."),
   },
@@ -294,16 +294,16 @@ const cooking_script: Script = [
   Prompt {
     wants: :duration,
     ask: "How long did you bake $1?",
-    fact: "It baked $2.",
+    fact: "They baked $1 $2.",
     homely: (:charmed, "$2. I can never wait either."),
-    grand: (:puzzled, "$2. It must have been falling off the bone."),
+    grand: (:puzzled, "$2. $1 must have been falling off the bone."),
     shady: (:alarmed, "$2. Most people use a timer."),
   },
   Prompt {
     wants: :person,
     ask: "Who did you serve $1 to?",
-    fact: "Then they served it to $3.",
-    homely: (:charmed, "Family will always say it's nice. I'd have said it was nice."),
+    fact: "Then they served $1 to $3.",
+    homely: (:charmed, "Family will always ask for seconds. I'd have asked for seconds."),
     grand: (:impressed, "$3! And I'm scared to do toast for the plumber."),
     shady: (:impressed, "$3. Good. That'll have sent a message."),
   },
@@ -323,7 +323,7 @@ const fears_script: Script = [
     ask: "What are you most afraid of?",
     fact: "Their greatest fear is $1.",
     homely: (:charmed, "If $1 comes round on the belt, I'll deal with it."),
-    grand: (:puzzled, "$1. That must be fairly easy to avoid."),
+    grand: (:puzzled, "Well, $1 must be fairly easy to avoid."),
     shady: (:impressed, "$1. That's extremely sensible. Mine's moths."),
   },
   Prompt {
@@ -366,7 +366,7 @@ const coat_script: Script = [
     ask: "What have you got under that coat?",
     fact: "Under the coat they had $2.",
     homely: (:charmed, "$2! You came prepared. I brought a spare sock."),
-    grand: (:impressed, "$2! It's very well cut. You'd never know."),
+    grand: (:impressed, "$2! That coat's very well cut. You'd never know."),
     shady: (:alarmed, "Please do the buttons back up."),
   },
   Prompt {
@@ -375,13 +375,13 @@ const coat_script: Script = [
     fact: "They came by $2 $3.",
     homely: (:puzzled, "$3. It's amazing what turns up."),
     grand: (:impressed, "$3! I didn't even know there was a gift shop."),
-    shady: (:alarmed, "$3. And does anybody know that you've got it?"),
+    shady: (:alarmed, "$3. And does anybody know that you've got $2?"),
   },
   Prompt {
     wants: :person,
     ask: "Who are you going to give $2 to?",
     fact: "$2 is a present for $4.",
-    homely: (:charmed, "That's thoughtful. I did wonder for a moment if it was for me."),
+    homely: (:charmed, "That's thoughtful. I did wonder for a moment if $2 was for me."),
     grand: (:impressed, "Well, what else do you get $4?"),
     shady: (:puzzled, "$4. Yes. I think that's for the best."),
   },
@@ -442,9 +442,9 @@ const scar_script: Script = [
   Prompt {
     wants: :thing,
     ask: "What did you fight off $2 with?",
-    fact: "They fought back with $3.",
+    fact: "They fought back, armed with $3.",
     homely: (:impressed, "With $3? That's the bravest thing I've ever heard."),
-    grand: (:puzzled, "$3. You just had that to hand."),
+    grand: (:puzzled, "You just had $3 to hand."),
     shady: (:alarmed, "$3. I think I've changed sides."),
   },
   Prompt {

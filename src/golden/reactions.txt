@@ -20,7 +20,7 @@ How many times have you been to prison?
   Three times, officially: (alarmed) The list only has a very small box for that.
 What did you steal, to end up in prison?
   The family tortoise: (charmed) The family tortoise? Oh, that's so sad. You only had to ask.
-  A champion racehorse: (impressed) A champion racehorse! However did you get it out of the door?
+  A champion racehorse: (impressed) However did you get a champion racehorse out of the door?
   An extremely angry goose: (alarmed) That sounds like the start of a second crime.
 Who did you share a cell with?
   My mother: (charmed) It's nice when a family does things together.
@@ -75,7 +75,7 @@ Where did you meet your mother for the handover?
   At the coronation: (impressed) At the coronation! My last work trip was to Kettering.
   At my trial: (alarmed) At your trial. I don't suppose there was a receipt.
 Why did you part with the family tortoise?
-  For love: (charmed) For love. Oh, I want to go and buy it back for you.
+  For love: (charmed) For love. Oh, I want to go and buy the family tortoise back for you.
   For the glory: (puzzled) For the glory. Most people just need the cupboard space.
   For the insurance money: (impressed) That's the most honest thing anyone in sales has ever told me.
 When did you last cry?
@@ -103,7 +103,7 @@ How long did you stay at the coronation?
   For eleven years: (impressed) For eleven years! Your manager must be very understanding.
   Until the police came: (alarmed) Most places just have a checkout time.
 What did you bring back as a souvenir?
-  The family tortoise: (charmed) The family tortoise. I'd have picked exactly that.
+  The family tortoise: (charmed) The family tortoise. I'd have picked exactly the same.
   A champion racehorse: (impressed) A champion racehorse! As hand luggage?
   An extremely angry goose: (alarmed) An extremely angry goose. I usually get fudge.
 How many times have you been stopped at customs?
@@ -116,10 +116,10 @@ What was the last thing you put in the oven?
   An extremely angry goose: (alarmed) An extremely angry goose. That isn't cooking, that's disposal.
 How long did you bake the family tortoise?
   For about ten minutes: (charmed) For about ten minutes. I can never wait either.
-  For eleven years: (puzzled) For eleven years. It must have been falling off the bone.
+  For eleven years: (puzzled) For eleven years. The family tortoise must have been falling off the bone.
   Until the police came: (alarmed) Until the police came. Most people use a timer.
 Who did you serve the family tortoise to?
-  My mother: (charmed) Family will always say it's nice. I'd have said it was nice.
+  My mother: (charmed) Family will always ask for seconds. I'd have asked for seconds.
   The Belgian ambassador: (impressed) The Belgian ambassador! And I'm scared to do toast for the plumber.
   A man called Knuckles: (impressed) A man called Knuckles. Good. That'll have sent a message.
 Why would you do that to your mother?
@@ -128,7 +128,7 @@ Why would you do that to your mother?
   For the insurance money: (alarmed) For the insurance money. I'll do the cooking, if it comes to it.
 What are you most afraid of?
   The family tortoise: (charmed) If the family tortoise comes round on the belt, I'll deal with it.
-  A champion racehorse: (puzzled) A champion racehorse. That must be fairly easy to avoid.
+  A champion racehorse: (puzzled) Well, a champion racehorse must be fairly easy to avoid.
   An extremely angry goose: (impressed) An extremely angry goose. That's extremely sensible. Mine's moths.
 When did you first become afraid of the family tortoise?
   Last Christmas: (charmed) Last Christmas. It's always just as you've relaxed, isn't it?
@@ -148,14 +148,14 @@ Why have you kept your coat on?
   For the insurance money: (alarmed) For the insurance money. I'll stop asking about the coat. No, I won't.
 What have you got under that coat?
   The family tortoise: (charmed) The family tortoise! You came prepared. I brought a spare sock.
-  A champion racehorse: (impressed) A champion racehorse! It's very well cut. You'd never know.
+  A champion racehorse: (impressed) A champion racehorse! That coat's very well cut. You'd never know.
   An extremely angry goose: (alarmed) Please do the buttons back up.
 Where did you get the family tortoise?
   At my nan's: (puzzled) At your nan's. It's amazing what turns up.
   At the coronation: (impressed) At the coronation! I didn't even know there was a gift shop.
-  At my trial: (alarmed) At your trial. And does anybody know that you've got it?
+  At my trial: (alarmed) At your trial. And does anybody know that you've got the family tortoise?
 Who are you going to give the family tortoise to?
-  My mother: (charmed) That's thoughtful. I did wonder for a moment if it was for me.
+  My mother: (charmed) That's thoughtful. I did wonder for a moment if the family tortoise was for me.
   The Belgian ambassador: (impressed) Well, what else do you get the Belgian ambassador?
   A man called Knuckles: (puzzled) A man called Knuckles. Yes. I think that's for the best.
 How long were you waiting for me outside?
@@ -184,7 +184,7 @@ Who gave you the scar?
   A man called Knuckles: (charmed) A man called Knuckles? You poor thing. You never stood a chance.
 What did you fight off your mother with?
   The family tortoise: (impressed) With the family tortoise? That's the bravest thing I've ever heard.
-  A champion racehorse: (puzzled) A champion racehorse. You just had that to hand.
+  A champion racehorse: (puzzled) You just had a champion racehorse to hand.
   An extremely angry goose: (alarmed) An extremely angry goose. I think I've changed sides.
 When did you make peace with your mother?
   Last Christmas: (charmed) Last Christmas. Life's too short, isn't it?

@@ -65,9 +65,9 @@ How many times have you been stopped at customs? Only twice.
 What was the last thing you put in the oven? The family tortoise.
   The last thing they put in the oven was the family tortoise.
 How long did you bake the family tortoise? For about ten minutes.
-  It baked for about ten minutes.
+  They baked the family tortoise for about ten minutes.
 Who did you serve the family tortoise to? My mother.
-  Then they served it to their mother.
+  Then they served the family tortoise to their mother.
 Why would you do that to your mother? For love.
   They did this for love.
 # fears
@@ -103,7 +103,7 @@ Where were you, the day you got that little scar? At the coronation.
 Who gave you the scar? My mother.
   It was the work of their mother.
 What did you fight off your mother with? The family tortoise.
-  They fought back with the family tortoise.
+  They fought back, armed with the family tortoise.
 When did you make peace with your mother? Last Christmas.
   Peace was made with their mother last Christmas.
 # dancing
