@@ -61,6 +61,19 @@ test "a person that you used as a weapon didn't fight beside you" {
   expect told(:scar, [:bath, :goose], :mother) == "They fought back, armed with their mother."
 }
 
+test "a place that answers when is where it happened" {
+  expect told(:work, [:love], :bath) == "They handed in their notice in the bath."
+  expect told(:waiting, [:kettle, :only_twice, :love], :bath)
+    == "They knew in the bath that they wanted to meet me."
+}
+
+test "she doesn't take a place for an occasion" {
+  expect replied(:crying, [], :monte_carlo)
+    == "In Monte Carlo. Really? I'd have been too busy taking photos."
+  expect replied(:dancing, [], :bins) == "Behind the bins. Please tell me that there was music."
+  expect replied(:work, [:love], :bath) == "In the bath. And your boss just happened to be around?"
+}
+
 test "a topic runs to four questions" { expect all_questions(each(Topic.all)).size == 4 }
 
 test "each question asks in so many words for the kind that it wants, and for no other" {
