@@ -139,6 +139,15 @@ test "once a person has answered what, she never calls them it" {
   expect Set.of(facts.flat_map(lines_after).filter(has_unread_it)).keys() == []
 }
 
+fn has_doubled_word(line: Str) -> Bool {
+  words = line.lower_ascii().split_in(ascii_set(" .?!"))
+  any at in 1..words.size { words[at] != "" and words[at] == words[at - 1] }
+}
+
+test "no answer makes her double a word, then or in a follow-up" {
+  expect all_facts(each(Topic.all)).flat_map(lines_after).filter(has_doubled_word) == []
+}
+
 // Returns the numbers of the answers that a template quotes.
 fn quoted(template: Str) -> List<Int> {
   template.split('$').list()[1..].map(piece => piece[..1].to_int() else panic("no number"))
