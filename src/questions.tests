@@ -170,37 +170,37 @@ const linking_words = "they their them it this that there a the is was were of f
 
 // Whether a fact's word may stand for this word of its question.
 table rewords(word: Str, asked: Str) -> Bool {
-  "latest"            | "last"                   => true
-  "wedding"           | "married"                => true
-  "ran"               | "run"                    => true
-  "put" or "away"     | "prison"                 => true
-  "cellmate"          | "cell"                   => true
-  "sang"              | "sing"                   => true
-  "held"              | "hold"                   => true
-  "gave" or "present" | "give"                   => true
-  "row"               | "fall"                   => true
-  "buyer"             | "bought"                 => true
-  "took" or "place"   | "where"                  => true
-  "cried"             | "cry"                    => true
-  "dried"             | "dry"                    => true
-  "spent"             | "spend"                  => true
-  "did"               | "do"                     => true
-  "greatest"          | "most"                   => true
-  "fear"              | "afraid"                 => true
-  "began"             | "first"                  => true
-  "had"               | "got"                    => true
-  "got" or "came"     | "get"                    => true
-  "waited"            | "waiting"                => true
-  "went"              | "go" or "keep" or "hand" => true
-  "knew"              | "know"                   => true
-  "work"              | "gave"                   => true
-  "fought" or "back"  | "fight"                  => true
-  "armed"             | "fight"                  => true
-  "made"              | "make"                   => true
-  "dance"             | "dancing"                => true
-  "left"              | "leave"                  => true
-  "gone"              | "has"                    => true
-  _                   | _                        => is_form_of(word, asked)
+  "latest"            | "last"         => true
+  "wedding"           | "married"      => true
+  "ran"               | "run"          => true
+  "put" or "away"     | "prison"       => true
+  "cellmate"          | "cell"         => true
+  "sang"              | "sing"         => true
+  "held"              | "hold"         => true
+  "gave" or "present" | "give"         => true
+  "row"               | "fall"         => true
+  "buyer"             | "bought"       => true
+  "took" or "place"   | "where"        => true
+  "cried"             | "cry"          => true
+  "dried"             | "dry"          => true
+  "spent"             | "spend"        => true
+  "did"               | "do"           => true
+  "greatest"          | "most"         => true
+  "fear"              | "afraid"       => true
+  "began"             | "first"        => true
+  "had"               | "got"          => true
+  "got" or "came"     | "get"          => true
+  "waited"            | "waiting"      => true
+  "went"              | "go" or "keep" => true
+  "knew"              | "know"         => true
+  "work"              | "gave"         => true
+  "fought" or "back"  | "fight"        => true
+  "armed"             | "fight"        => true
+  "made"              | "make"         => true
+  "dance"             | "dancing"      => true
+  "left"              | "leave"        => true
+  "gone"              | "has"          => true
+  _                   | _              => is_form_of(word, asked)
 }
 
 fn is_form_of(word: Str, stem: Str) -> Bool {

@@ -102,7 +102,7 @@ const prison_script: Script = [
     ask: "When did you and $3 get out of prison?",
     fact: "They and $3 got out $4.",
     homely: (:charmed, "$4. I hope somebody met you with a flask."),
-    grand: (:impressed, "While everyone was looking the other way. That's clever."),
+    grand: (:impressed, "$4! What style. I thought you just got the bus fare."),
     shady: (:alarmed, "$4. Is that why you wanted the seat facing the door?"),
   },
 ]
@@ -218,7 +218,7 @@ const crying_script: Script = [
     ask: "When did you last cry?",
     fact: "They last cried $1.",
     homely: (:charmed, "$1. Oh, me too. Quietly, in a cardigan."),
-    grand: (:puzzled, "$1. Well, it was a big day. I only had it on the radio."),
+    grand: (:puzzled, "$1. Really? I'd have been too busy taking photos."),
     shady: (:charmed, "$1? And you still came out. Have a napkin."),
   },
   Prompt {
@@ -415,9 +415,9 @@ const waiting_script: Script = [
   Prompt {
     wants: :time,
     ask: "When did you know that you wanted to meet me?",
-    fact: "They knew that they wanted to meet me $4.",
+    fact: "They knew $4 that they wanted to meet me.",
     homely: (:charmed, "$4. And I was probably only doing the ironing."),
-    grand: (:impressed, "$4. With all that going on, you thought of me."),
+    grand: (:impressed, "$4. With all that to look at, you thought of me."),
     shady: (:alarmed, "$4. I'd rather not be connected with that, if anybody asks."),
   },
 ]
@@ -452,8 +452,8 @@ const scar_script: Script = [
     ask: "When did you make peace with $2?",
     fact: "Peace was made with $2 $4.",
     homely: (:charmed, "$4. Life's too short, isn't it?"),
-    grand: (:impressed, "In front of everybody. That takes a big person."),
-    shady: (:puzzled, "$4. Nothing brings people together like a crisis."),
+    grand: (:impressed, "$4! That takes a big person. I'd have sent a card."),
+    shady: (:puzzled, "$4. Is that making peace, or getting your stories straight?"),
   },
 ]
 
@@ -464,7 +464,7 @@ const dancing_script: Script = [
     fact: "They last danced $1.",
     homely: (:charmed, "$1. I do it in the kitchen, with the blind down."),
     grand: (:impressed, "$1! I think I saw you on the news."),
-    shady: (:alarmed, "$1. That seems an odd moment to feel like it."),
+    shady: (:alarmed, "$1. Please tell me that there was music."),
   },
   Prompt {
     wants: :reason,
@@ -504,8 +504,8 @@ const work_script: Script = [
   Prompt {
     wants: :time,
     ask: "When did you hand in your notice?",
-    fact: "Their notice went in $2.",
-    homely: (:puzzled, "$2. Was anybody even in?"),
+    fact: "They handed in their notice $2.",
+    homely: (:puzzled, "$2. And your boss just happened to be around?"),
     grand: (:impressed, "$2! You do know how to make an exit."),
     shady: (:alarmed, "$2. That does look a bit like running away."),
   },

@@ -53,7 +53,7 @@ fn as_known(phrase: Str) -> Text {
 }
 
 // Turns a sentence that she'd write to her sister into one that the narrator says to you.
-pub fn readdress(template: Str) -> Text { template.split(' ').map(readdress_word).join(" ") }
+pub fn readdress(template: Str) -> Text { reword(template, readdress_word) }
 
 table readdress_word(word: Str) -> Str {
   "They"  => "You"
@@ -67,7 +67,12 @@ table readdress_word(word: Str) -> Str {
 
 // Turns a sentence that she'd write to her sister into one that her sister writes back.
 pub fn turn_around(template: Str) -> Text {
-  template.split(' ').map(word => if word == "me" { "you" } else { word }).join(" ")
+  reword(template, word => if word == "me" { "you" } else { word })
+}
+
+fn reword(sentence: Str, replacement: fn(Str) -> Str) -> Text {
+  words = sentence.strip_suffix(".") else panic("a fact ends with a full stop")
+  words.split(' ').map(replacement).join(" ") + "."
 }
 
 // Goes through the lines in turn, so that none is repeated until they've all been used.
@@ -106,3 +111,5 @@ test "she never repeats a remark in the first person" {
 expect readdress("Their ex left them for $2.") == "Your ex left you for $2."
 expect readdress("They waited for me $1.") == "You waited for her $1."
 expect turn_around("They waited for me $1.") == "They waited for you $1."
+expect readdress("They knew $4 that they wanted me.") == "You knew $4 that you wanted her."
+expect turn_around("They knew $4 that they wanted me.") == "They knew $4 that they wanted you."

@@ -28,7 +28,7 @@ Who did you share a cell with?
   A man called Knuckles: (puzzled) A man called Knuckles. Yes. I suppose it was only a matter of time.
 When did you and your mother get out of prison?
   Last Christmas: (charmed) Last Christmas. I hope somebody met you with a flask.
-  During the eclipse: (impressed) While everyone was looking the other way. That's clever.
+  During the eclipse: (impressed) During the eclipse! What style. I thought you just got the bus fare.
   About an hour ago: (alarmed) About an hour ago. Is that why you wanted the seat facing the door?
 How many times have you done karaoke?
   Only twice: (charmed) Me too, nearly. I held someone's coat.
@@ -80,7 +80,7 @@ Why did you part with the family tortoise?
   For the insurance money: (impressed) That's the most honest thing anyone in sales has ever told me.
 When did you last cry?
   Last Christmas: (charmed) Last Christmas. Oh, me too. Quietly, in a cardigan.
-  During the eclipse: (puzzled) During the eclipse. Well, it was a big day. I only had it on the radio.
+  During the eclipse: (puzzled) During the eclipse. Really? I'd have been too busy taking photos.
   About an hour ago: (charmed) About an hour ago? And you still came out. Have a napkin.
 Why were you crying last Christmas?
   For love: (charmed) For love. Oh, now you'll set me off.
@@ -172,7 +172,7 @@ Why did you go through with meeting me?
   For the insurance money: (alarmed) For the insurance money. I'd hoped it was my photo.
 When did you know that you wanted to meet me?
   Last Christmas: (charmed) Last Christmas. And I was probably only doing the ironing.
-  During the eclipse: (impressed) During the eclipse. With all that going on, you thought of me.
+  During the eclipse: (impressed) During the eclipse. With all that to look at, you thought of me.
   About an hour ago: (alarmed) About an hour ago. I'd rather not be connected with that, if anybody asks.
 Where were you, the day you got that little scar?
   At my nan's: (charmed) At your nan's. That's where most accidents happen. I've got a leaflet.
@@ -188,12 +188,12 @@ What did you fight off your mother with?
   An extremely angry goose: (alarmed) An extremely angry goose. I think I've changed sides.
 When did you make peace with your mother?
   Last Christmas: (charmed) Last Christmas. Life's too short, isn't it?
-  During the eclipse: (impressed) In front of everybody. That takes a big person.
-  About an hour ago: (puzzled) About an hour ago. Nothing brings people together like a crisis.
+  During the eclipse: (impressed) During the eclipse! That takes a big person. I'd have sent a card.
+  About an hour ago: (puzzled) About an hour ago. Is that making peace, or getting your stories straight?
 When did you last dance?
   Last Christmas: (charmed) Last Christmas. I do it in the kitchen, with the blind down.
   During the eclipse: (impressed) During the eclipse! I think I saw you on the news.
-  About an hour ago: (alarmed) About an hour ago. That seems an odd moment to feel like it.
+  About an hour ago: (alarmed) About an hour ago. Please tell me that there was music.
 Why were you dancing last Christmas?
   For love: (charmed) For love. That's a good reason. I mostly do it for warmth.
   For the glory: (impressed) For the glory! And did it work? No, it must have.
@@ -211,7 +211,7 @@ Why did you leave your last job?
   For the glory: (impressed) For the glory! I hope you put that in the email.
   For the insurance money: (alarmed) For the insurance money. Do they give you a reference for that?
 When did you hand in your notice?
-  Last Christmas: (puzzled) Last Christmas. Was anybody even in?
+  Last Christmas: (puzzled) Last Christmas. And your boss just happened to be around?
   During the eclipse: (impressed) During the eclipse! You do know how to make an exit.
   About an hour ago: (alarmed) About an hour ago. That does look a bit like running away.
 What did you get as a leaving present?

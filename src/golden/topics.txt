@@ -96,7 +96,7 @@ How many times did you nearly go home, before I came? Only twice.
 Why did you go through with meeting me? For love.
   They went through with meeting me for love.
 When did you know that you wanted to meet me? Last Christmas.
-  They knew that they wanted to meet me last Christmas.
+  They knew last Christmas that they wanted to meet me.
 # scar
 Where were you, the day you got that little scar? At the coronation.
   They got their scar at the coronation.
@@ -119,7 +119,7 @@ How many times have you been asked to leave a dance floor? Only twice.
 Why did you leave your last job? For love.
   They left their last job for love.
 When did you hand in your notice? Last Christmas.
-  Their notice went in last Christmas.
+  They handed in their notice last Christmas.
 What did you get as a leaving present? The family tortoise.
   As a leaving present they got the family tortoise.
 Who has your old job now? My mother.
