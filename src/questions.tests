@@ -245,7 +245,7 @@ test "each topic's questions and facts read as they did when they were reviewed"
 }
 
 // How each tone of answer goes down, which decides your score, and what she says to it. If you
-// change one, read it against every remark of that kind and tone before you save it.
+// change one, read it against every remark of that tone that can answer, before you save it.
 const reviewed_reactions: [u8] = embed "golden/reactions.txt"
 
 test "each of her moods and replies is as it was when it was reviewed" {
@@ -261,6 +261,29 @@ test "each of her moods and replies is as it was when it was reviewed" {
   }
 
   expect_lines(lines, reviewed_reactions)
+}
+
+// Shows a person answering "what", or a place answering "when", in each tone.
+fn stand_in_lines(question: Question) -> List<Text> {
+  facts = facts_from(question).filter(fact => not fact.answer.is_of(question.wants()))
+  if facts.is_empty() { return [] }
+
+  var lines: List<Text> = [question.text()]
+  for tone in Tone.all {
+    fact = facts.last_where(each => each.answer.tone == tone) else panic("there's one in each tone")
+    lines.push("  {fact.answer.said}: ({fact.mood()}) {fact.reply()}")
+    lines.push("    {fact.told_to_sister()}")
+  }
+
+  lines
+}
+
+// The copies above have only objects, animals and times for these questions. A changed line has to
+// suit a person or a place as well.
+const reviewed_stand_ins: [u8] = embed "golden/stand_ins.txt"
+
+test "a person for what, and a place for when, read as they did when they were reviewed" {
+  expect_lines(Topic.all.flat_map(all_questions).flat_map(stand_in_lines), reviewed_stand_ins)
 }
 
 table without_person(word: Str) -> Str {
