@@ -40,7 +40,9 @@ With `--seed 7`, press Enter and then type `only twice`:
 ## What's proved
 For every turn of every evening:
 - A remark answers the latest open question that it fits, and she adds that one fact to what she
-  knows. The other questions stay open, in the same order. Which remarks fit which questions is only
+  knows. The other questions stay open, in the same order.
+- A remark fits the questions of its own kinds. A person also fits "what" and a place "when", and
+  nothing else fits. Which kinds each remark is, and which kind each question asks for, are only
   tested.
 - If you wait, eat or say something that fits no open question, she learns no fact. She does
   remember such a remark.
@@ -67,7 +69,8 @@ For her message:
 
 ## What's only tested
 - Grammar. Each remark's kinds are compared with what its words suggest, and each question's with
-  its wording. Every pairing makes whole sentences.
+  its wording. Every pairing makes whole sentences, with no word doubled. After a person has
+  answered "what", each "it" on that topic is one that was read and found to mean something else.
 - Her sentences. A fact quotes your answer, and an earlier one only if the question was about it.
   Its other words are the question's, or come from a list of rewordings and linking words. Her
   sister gets the same fact as you saw, but for the pronouns, and repeats it with the same meaning.
@@ -75,13 +78,15 @@ For her message:
   left. Each topic is in the order that you told it, and ends with her strongest feeling.
 - The screen. A simulated player, who sees only what's printed, checks the order of the questions,
   that a number says the words beside it, and that the plates come round as shown.
+- The deal. Seeds 0 to 19 bring the plates that were recorded for them.
 - The commands, the banner for each verdict, that the chef serves the scarcest kind, that no topic
   is raised twice, and that a tactful player gets a second date with seeds 0 to 99.
 
 No test can tell what a sentence means. That a fact says no more than its question and answer did,
-and that a stock line says nothing about you, were judged by reading them. The tests keep the copies
-that were read, in src/golden/ and src/message.tests, so a change has to be made there too. That
-goes for her replies as well, and for the mood that each answer puts her in.
+that a reply suits each remark that can reach it, and that a stock line says nothing about you, were
+judged by reading them. The tests keep the copies that were read, in src/golden/ and
+src/message.tests, so a change has to be made there too. That goes for the mood that each answer
+puts her in as well.
 
 The remarks are in src/remarks.stet, her questions in src/topics.stet, and a turn in
 src/evening.stet.
