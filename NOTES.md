@@ -5,14 +5,17 @@ None.
 
 ## Rules that must always hold
 1. What I say is taken as the answer to the latest open question that it can grammatically answer,
-   by the rule in README.md, and to no other. If there's none, she learns nothing from it.
-2. A question stays open until I answer it.
-3. She remembers every answer, and follows it up until the topic runs out.
+   by the rule in README.md, and to no other. If there's none, she learns nothing from it. After
+   `sorry`, only the questions that she asked before the reopened one count.
+2. A question stays open until I answer it, or take back the answer that it follows up.
+3. She remembers every answer, and follows up each that stands until the topic runs out.
 4. The remarks that I don't take keep their order and come around again.
 5. The gap that I leave is filled by a remark that I haven't seen tonight.
 6. Her message has all that I conveyed, and nothing else about me.
-7. A line that the game doesn't understand never costs me a turn.
+7. A line that the game doesn't understand never costs me a turn, and nor does a refused `sorry`.
 8. A seed deals the same belt as it always has: with the same plates taken, the same plates come.
+9. Once I take an answer back, she never goes on as if it were true. No open question or standing
+   fact rests on it, it earns and costs nothing, and her message gives it only as taken back.
 
 ## Other rules
 - When you answer a question, you convey what it takes for granted. "A crowbar" after "What did you
@@ -24,16 +27,24 @@ None.
   nothing, until all fourteen are used, and asks nothing after the last turn.
 - A remark that fits nothing is used up. It never answers a later question, and her message quotes
   it word for word.
+- When you take an answer back, she's relieved if it had alarmed her, says that she did wonder if it
+  had puzzled her, and otherwise had rather liked it. It no longer counts in choosing her gestures.
+- A `sorry` that doesn't follow an answer is refused for that, even if you've used all three. Lines
+  that take no turn don't come between an answer and its `sorry`.
 - There are three dishes. One that you eat is replaced by a remark, and isn't in her message.
 - The chef serves the kind of remark that the belt is shortest of. He doesn't count a person as an
   object, or a place as a time. An animal counts as a person and an object, and an event as a time
   and a place.
-- Her message calls you "they". Each topic ends with her strongest feeling about it: alarmed, then
-  puzzled, impressed and charmed.
-- Her sister repeats the fact that Nora felt most strongly about, or the latest of those.
+- Her message calls you "they". It has a paragraph for each topic, in the order that you first spoke
+  of them, even in an answer that you took back. Such an answer is told where you said it, followed
+  at once by "No, wait, they took that bit back."
+- Each topic ends with her strongest feeling about the answers that stand: alarmed, then puzzled,
+  impressed and charmed. If none stands, it has no feeling.
+- Her sister repeats the standing fact that Nora felt most strongly about, or the latest of those.
+  If none stands, she asks about the list.
 - An answer that charms or impresses her is worth 2 points, one that puzzles her 0, one that alarms
   her -3, and a remark that fits nothing -1. A second date takes 14, even if you leave early.
 - A plate is named by all of its words, in any case, with or without spaces, punctuation or symbols
-  of any script. `w`, `q`, `h`, `?`, `quit` and `exit` work too, and `q` is for the questions.
+  of any script. `w`, `s`, `q`, `h`, `?`, `quit` and `exit` work too, and `q` is for the questions.
 - A line has no limit on its length, and is held in memory until it ends.
 - If the input can't be read, the game stops with exit code 2, and she writes no message.
