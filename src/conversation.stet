@@ -1,23 +1,26 @@
 // What she has asked, and what she has understood you to say.
-import ./questions { Fact, Question }
+import ./questions { Fact, Question, Statement, standing }
 import ./remarks { Remark }
 import ./topics { Topic }
 
 // Each list but `agenda` runs from the earliest to the latest.
 pub type Conversation {
   pub readonly open: List<Question> = [],
-  pub readonly facts: List<Fact> = [],
+  pub readonly statements: List<Statement> = [],
   pub readonly strays: List<Remark> = [],  // the remarks that answered nothing
   pub readonly agenda: List<Topic>,        // the topics that she has yet to raise, next first
 }
   // She never takes a remark as the answer to a question that it can't answer.
-  claim every fact in @facts { fact.answer.answers(fact.question.wants()) }
+  claim every said in @statements { said.fact.answer.answers(said.fact.question.wants()) }
 
 pub fn Conversation.new(take agenda: List<Topic>) -> Conversation {
-  claim result.open == [] and result.facts == [] and result.strays == []
+  claim result.open == [] and result.statements == [] and result.strays == []
 
   Conversation { agenda }
 }
+
+// Returns what she believes about you.
+pub fn Conversation.facts(self) -> List<Fact> { standing(@statements) }
 
 // Whether the question at this position is the latest one that the remark can answer.
 pub spec fn is_latest_fit(open: [Question], at: Int, remark: Remark) -> Bool {
@@ -30,9 +33,11 @@ pub spec fn is_latest_fit(open: [Question], at: Int, remark: Remark) -> Bool {
 pub fn Conversation.hear(edit self, remark: Remark) -> Fact? {
   claim (result is none) == every question in old @open { not remark.answers(question.wants()) }
   claim if result is some(fact) {
-    fact.answer == remark and @facts == old @facts + [fact] and @strays == old @strays
+    fact.answer == remark
+      and @statements == old @statements + [Statement { fact }]
+      and @strays == old @strays
   } else {
-    @open == old @open and @facts == old @facts and @strays == old @strays + [remark]
+    @open == old @open and @statements == old @statements and @strays == old @strays + [remark]
   }
 
   // The remark closes the latest question that it fits, and leaves all the others open.
@@ -50,7 +55,7 @@ pub fn Conversation.hear(edit self, remark: Remark) -> Fact? {
   }
 
   fact = Fact { question: @open.remove(at), answer: remark }
-  @facts.push(fact)
+  @statements.push(Statement { fact })
   fact
 }
 

@@ -38,7 +38,7 @@ test "a remark of two kinds goes to the later of the questions that it fits" {
 test "a remark that fits nothing tells her nothing" {
   var talk = after_asking([:marriage])
   expect talk.hear(:crowbar) is none
-  expect talk.facts == [] and talk.strays == [:crowbar] and talk.open.size == 1
+  expect talk.statements == [] and talk.strays == [:crowbar] and talk.open.size == 1
 }
 
 test "she runs out of topics" {

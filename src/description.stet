@@ -1,31 +1,32 @@
 // What she tells her sister. She's given only the facts that she heard, so she has no way to bring
 // in a question that you didn't answer or a remark that you didn't take.
-import ./questions { Fact }
+import ./questions { Fact, Statement }
 import ./topics { Mood, Topic }
 
-// Returns the facts with one paragraph for each topic, in the order that you first spoke of them.
-pub fn paragraphs(facts: [Fact]) -> List<List<Fact>> {
+// Returns one paragraph for each topic, in the order that you first spoke of them.
+pub fn paragraphs(statements: [Statement]) -> List<List<Statement>> {
   // She adds nothing, and leaves nothing out.
   claim every paragraph in result {
-    every fact in paragraph { facts.has(fact) }
+    every said in paragraph { statements.has(said) }
   }
 
-  claim every fact in facts {
-    any paragraph in result { paragraph.has(fact) }
+  claim every said in statements {
+    any paragraph in result { paragraph.has(said) }
   }
 
   // A paragraph has all of one topic in the order that you told it, since "it" and "there" in a
   // fact point back to the one before. No topic is told twice.
   claim every paragraph in result {
     paragraph.first() is some(first)
-      and paragraph == facts.filter(fact => fact.question.topic == first.question.topic)
+      and paragraph
+        == statements.filter(said => said.fact.question.topic == first.fact.question.topic)
   }
 
-  claim result.all_distinct(paragraph => paragraph.first()?.question.topic)
+  claim result.all_distinct(paragraph => paragraph.first()?.fact.question.topic)
 
   var topics = List<Topic>()
-  for fact in facts { topics.push_unique(fact.question.topic) }
-  topics.map(topic => facts.filter(fact => fact.question.topic == topic))
+  for said in statements { topics.push_unique(said.fact.question.topic) }
+  topics.map(topic => statements.filter(said => said.fact.question.topic == topic))
 }
 
 pub fn count_of(mood: Mood, facts: [Fact]) -> Size { facts.count(fact => fact.mood() == mood) }

@@ -1,11 +1,12 @@
 import ./evening { Evening }
-import ./helpers { first_fact, heard, tactful_moves }
+import ./helpers { first_fact, heard, stated, tactful_moves }
 
 test "facts on one topic go together, however they were interleaved" {
   prison = first_fact(:prison, :only_twice)
   karaoke = first_fact(:karaoke, :just_once)
   theft = Fact { question: prison.follow_up() else panic("there's more"), answer: :teaspoon }
-  expect paragraphs([prison, karaoke, theft]) == [[prison, theft], [karaoke]]
+  expect paragraphs(stated([prison, karaoke, theft]))
+    == [stated([prison, theft]), stated([karaoke])]
 }
 
 test "a second date takes fourteen points" {
@@ -31,5 +32,5 @@ test "tact earns a second date on each of the first hundred evenings" {
   for move in tactful_moves(seed) { _ = evening.play(move) }
 
   talk = evening.talk
-  expect verdict(talk.facts, talk.strays.size).is_second_date()
+  expect verdict(talk.facts(), talk.strays.size).is_second_date()
 }

@@ -2,7 +2,7 @@
 import random
 import ./belt { Belt, Dish, Position, belt_size, stride }
 import ./conversation { Conversation, is_latest_fit }
-import ./questions { Fact, Question }
+import ./questions { Fact, Question, Statement }
 import ./remarks { Remark }
 import ./topics { Topic }
 
@@ -28,7 +28,7 @@ pub type Evening {
   claim @belt.unserved.size >= @turns_left
 
 pub fn Evening.new(seed: u64) -> Evening {
-  claim result.talk.facts == [] and result.talk.strays == []
+  claim result.talk.statements == [] and result.talk.strays == []
   claim result.turns_left == 20
   claim never panics
 
@@ -83,7 +83,7 @@ pub fn Evening.play(edit self, move: Move) -> Turn {
         and fact.question == (old @talk.open)[at]
         and fact.answer == remark
         and is_late == (at + 1 < (old @talk.open).size)
-        and @talk.facts == old @talk.facts + [fact]
+        and @talk.statements == old @talk.statements + [Statement { fact }]
         and @talk.strays == old @talk.strays
         and (@turns_left == 0 or fact.follow_up() is none or @talk.open.last() == fact.follow_up())
     }
@@ -127,7 +127,7 @@ pub fn Evening.play(edit self, move: Move) -> Turn {
   }
 
   // She learns nothing unless you say something that answers a question that she has asked.
-  claim @talk.facts == old @talk.facts
+  claim @talk.statements == old @talk.statements
     or (spoken(old @belt, move) is some(remark)
       and (old @talk.open).any(question => remark.answers(question.wants())))
 

@@ -43,7 +43,7 @@ test "a whole evening agrees with a plain model" (seed: u64, moves: [Move; turns
 
     expect evening.belt.plates == model.ring[model.front..] + model.ring[..model.front]
     expect evening.talk.open == model.open
-    expect evening.talk.facts == model.facts and evening.talk.strays == model.strays
+    expect evening.talk.facts() == model.facts and evening.talk.strays == model.strays
   }
 
   expect evening.is_over()
@@ -53,7 +53,7 @@ test "she asks only about what you really said" (seed: u64, moves: [Move; turns_
   var evening = Evening(seed)
   for move in moves {
     question = evening.play(move).question else continue
-    on_topic = evening.talk.facts.filter(fact => fact.question.topic == question.topic)
+    on_topic = evening.talk.facts().filter(fact => fact.question.topic == question.topic)
     expect question.earlier == on_topic.map(fact => fact.answer)
   }
 }

@@ -2,7 +2,7 @@
 import ./belt { reach }
 import ./description { warmth }
 import ./evening { Evening, Move }
-import ./questions { Fact, Question }
+import ./questions { Fact, Question, Statement }
 import ./remarks { Kind, Remark }
 import ./topics { Topic }
 
@@ -65,6 +65,12 @@ pub fn heard(
     + List.filled(impressed, first_fact(:karaoke, :forty_times))
     + List.filled(puzzled, first_fact(:prison, :only_twice))
     + List.filled(alarmed, first_fact(:prison, :forty_times))
+}
+
+pub fn stated(facts: [Fact]) -> List<Statement> { facts.map(fact => Statement { fact }) }
+
+pub fn taken_back(facts: [Fact]) -> List<Statement> {
+  facts.map(fact => Statement { fact, is_taken_back: true })
 }
 
 // Returns the text on one line, so that a sentence can be found wherever it was wrapped.

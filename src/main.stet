@@ -88,8 +88,8 @@ fn play(edit evening: Evening) {
 fn go_on_date(edit evening: Evening) {
   // What's shown is the message about all that she heard, and no other is written.
   claim if succeeds {
-    message.exchange.calls.size == 1 and any message.exchange(facts, strays) returned text {
-      facts == evening.talk.facts and strays == evening.talk.strays and show(text) called
+    message.exchange.calls.size == 1 and any message.exchange(statements, strays) returned text {
+      statements == evening.talk.statements and strays == evening.talk.strays and show(text) called
     }
   }
 
@@ -98,7 +98,7 @@ fn go_on_date(edit evening: Evening) {
 
   play(edit evening)
   show(narration.parting(evening))
-  show(message.exchange(evening.talk.facts, evening.talk.strays))
+  show(message.exchange(evening.talk.statements, evening.talk.strays))
 }
 
 fn main() -> u8 {

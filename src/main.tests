@@ -1,7 +1,7 @@
 // These tests run the real main on a simulated machine.
 import server/scenarios { becomes_true, run_command, start_command }
 import ./evening { Move }
-import ./helpers { tactful_moves, unwrapped }
+import ./helpers { stated, tactful_moves, unwrapped }
 import ./player { Player, screens }
 import ./questions { Fact }
 import ./remarks { Remark }
@@ -102,7 +102,7 @@ test "her message is about all that you said, whenever you leave" (
     }
 
     farewell = "To have this evening again, use --seed {seed}.\n"
-    expect text.ends_with("\n\n{message.exchange(facts, strays)}\n{farewell}")
+    expect text.ends_with("\n\n{message.exchange(stated(facts), strays)}\n{farewell}")
     expect text.contains("The belt stops.") == (turns == 20)
   })
 }

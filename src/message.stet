@@ -1,28 +1,31 @@
 // Words her message to her sister, from nothing but what she heard you say.
 import ./description { Verdict, count_of, paragraphs, verdict }
 import ./layout { labeled, rule }
-import ./questions { Fact }
+import ./questions { Fact, Statement, standing }
 import ./remarks { Remark }
 import ./topics { Mood }
 import ./wording { nth, uncapitalize }
 
-pub fn exchange(facts: [Fact], strays: [Remark]) -> Text {
-  // Her message and her verdict come from all that she heard.
+pub fn exchange(statements: [Statement], strays: [Remark]) -> Text {
+  // Her message comes from all that she heard, and her verdict from all of it that stands.
   claim any message(told, quoted, decided) returned _ {
-    told == facts and quoted == strays and decided == verdict(facts, strays.size)
+    told == statements
+      and quoted == strays
+      and decided == verdict(standing(statements), strays.size)
   }
 
   // Neither sister mentions any other fact, or a question that you didn't answer.
-  claim before Fact.told_to_sister(fact) { facts.has(fact) }
-  claim before Fact.repeated_by_sister(fact) { facts.has(fact) }
+  claim before Fact.told_to_sister(fact) { statements.any(said => said.fact == fact) }
+  claim before Fact.repeated_by_sister(fact) { statements.has(Statement { fact }) }
   claim never uses wording.fill except [Fact.told_to_sister, Fact.repeated_by_sister]
 
+  facts = standing(statements)
   decision = verdict(facts, strays.size)
   rule("Later, on the bus")
     + "\n"
     + labeled("Bea   ", "well?? what are they like")
     + "\n"
-    + labeled("Nora  ", message(facts, strays, decision).join("\n\n"))
+    + labeled("Nora  ", message(statements, strays, decision).join("\n\n"))
     + "\n"
     + labeled("Bea   ", sisters_reply(facts))
     + "\n"
@@ -32,10 +35,10 @@ pub fn exchange(facts: [Fact], strays: [Remark]) -> Text {
 }
 
 // Returns the paragraphs of her message.
-fn message(facts: [Fact], strays: [Remark], decision: Verdict) -> List<Text> {
+fn message(statements: [Statement], strays: [Remark], decision: Verdict) -> List<Text> {
   // Each fact and each stray remark is there, word for word.
-  claim every fact in facts {
-    any part in result { part.contains(fact.told_to_sister()) }
+  claim every said in statements {
+    any part in result { part.contains(reported(said)) }
   }
 
   claim every remark in strays {
@@ -43,17 +46,22 @@ fn message(facts: [Fact], strays: [Remark], decision: Verdict) -> List<Text> {
   }
 
   var parts = List<Text>(), moods = List<Mood>()
-  topics = paragraphs(facts)
+  topics = paragraphs(statements)
   for at, paragraph in topics {
     invariant parts.size == at
     invariant every done in 0..at {
-      every fact in topics[done] { parts[done].contains(fact.told_to_sister()) }
+      every said in topics[done] { parts[done].contains(reported(said)) }
     }
 
-    mood = strongest(paragraph).mood()
-    feeling = nth(feelings(mood), moods.count(other => other == mood))
-    parts.push(retold(paragraph, feeling))
-    moods.push(mood)
+    var part = retold(paragraph)
+    facts = standing(paragraph)
+    if not facts.is_empty() {
+      mood = strongest(facts).mood()
+      part += " " + nth(feelings(mood), moods.count(other => other == mood))
+      moods.push(mood)
+    }
+
+    parts.push(part)
   }
 
   if not strays.is_empty() {
@@ -65,10 +73,15 @@ fn message(facts: [Fact], strays: [Remark], decision: Verdict) -> List<Text> {
   parts
 }
 
-fn retold(paragraph: [Fact], feeling: Str) -> Text {
-  claim every fact in paragraph { result.contains(fact.told_to_sister()) }
+fn retold(paragraph: [Statement]) -> Text {
+  claim every said in paragraph { result.contains(reported(said)) }
 
-  paragraph.map(fact => fact.told_to_sister()).join(" ") + " " + feeling
+  paragraph.map(said => reported(said)).join(" ")
+}
+
+fn reported(said: Statement) -> Text {
+  sentence = said.fact.told_to_sister()
+  if said.is_taken_back { sentence + " No, wait, they took that bit back." } else { sentence }
 }
 
 table strength(mood: Mood) -> Int {

@@ -1,5 +1,5 @@
 import ./evening { Evening, Move, turns_per_evening }
-import ./helpers { all_facts, first_fact, heard, unwrapped }
+import ./helpers { all_facts, first_fact, heard, stated, taken_back, unwrapped }
 import ./questions { Question }
 import ./remarks { Tone }
 import ./topics { Topic }
@@ -43,7 +43,7 @@ test "her whole message" {
   prison = Fact { question: Question { topic: :prison }, answer: :only_twice }
   karaoke = Fact { question: Question { topic: :karaoke }, answer: :forty_times }
   theft = Fact { question: prison.follow_up() else panic("there's more"), answer: :crowbar }
-  expect exchange([prison, karaoke, theft], [:mother]) == """
+  expect exchange(stated([prison, karaoke, theft]), [:mother]) == """
     == Later, on the bus =========================================================
 
     Bea   well?? what are they like
@@ -74,7 +74,7 @@ test "if you said nothing, she has nothing to tell" {
 }
 
 test "her sister doesn't say that she was the one you waited for" {
-  text = unwrapped(exchange([first_fact(:waiting, :eleven_years)], []))
+  text = unwrapped(exchange(stated([first_fact(:waiting, :eleven_years)]), []))
   expect text.contains("Nora They waited for me outside for eleven years.")
   expect text.contains("the part where they waited for you outside for eleven years.")
 }
@@ -107,7 +107,7 @@ fn repeated_by_bea(page: Str) -> Text {
 
 test "any fact means the same when her sister repeats it" {
   for fact in all_facts(each(Topic.all)) {
-    repeated = repeated_by_bea(exchange([fact], []))
+    repeated = repeated_by_bea(exchange(stated([fact]), []))
     expect meaning(:bea, repeated) == meaning(:nora, fact.told_to_sister())
   }
 }
@@ -115,7 +115,7 @@ test "any fact means the same when her sister repeats it" {
 // Checks the message as it's printed: it has each of these sentences once, and besides them only
 // reviewed lines. Her sister can only repeat one of the facts.
 fn check_only_conveyed(facts: [Fact], strays: [Remark]) {
-  page = unwrapped(exchange(facts, strays))
+  page = unwrapped(exchange(stated(facts), strays))
   [_, letter, reply] = page.split_text("= Bea well?? what are they like Nora ")
       .flat_map(part => part.split_text(" Bea ").list())
     else panic("it has three parts")
@@ -167,8 +167,8 @@ test "each topic is printed in the order that you told it, with her strongest fe
   var evening = Evening(seed)
   for move in moves { _ = evening.play(move) }
 
-  facts = evening.talk.facts
-  page = exchange(facts, evening.talk.strays)
+  facts = evening.talk.facts()
+  page = exchange(evening.talk.statements, evening.talk.strays)
   printed = page.split_text("\n\n").list()[2..].map(unwrapped)
 
   // You first spoke of a topic when you answered its first question.
@@ -219,16 +219,44 @@ test "the banner agrees with what she tells her sister" {
     (heard(), Verdict.stranger, "No second date"),
   )
 
-  text = exchange(facts, [])
+  text = exchange(stated(facts), [])
   expect unwrapped(text).contains("{reviewed_closing(decision)} Bea ")
   expect text.contains("\n== {banner} ==") and text.count("second date") == 1
 }
 
 test "a remark that answered nothing can cost the second date" {
-  expect exchange(heard(charmed: 7), [:crowbar]).contains("== No second date ==")
+  expect exchange(stated(heard(charmed: 7)), [:crowbar]).contains("== No second date ==")
 }
 
 test "the last line counts each mood" {
-  expect exchange(heard(charmed: 1, impressed: 2, puzzled: 3, alarmed: 4), [:love, :bath])
+  expect exchange(stated(heard(charmed: 1, impressed: 2, puzzled: 3, alarmed: 4)), [:love, :bath])
     .ends_with("\ncharmed 1, impressed 2, puzzled 3, alarmed 4, answered nothing 2\n")
+}
+
+test "an answer that you took back is told where you said it, and she has no feeling about it" {
+  prison = first_fact(:prison, :forty_times)
+  marriage = first_fact(:marriage, :welsh_record)
+  karaoke = first_fact(:karaoke, :only_twice)
+  statements = taken_back([prison, marriage]) + stated([karaoke, first_fact(:prison, :just_once)])
+  expect message(statements, [], :stranger)[..3] == [
+    "They have been to prison forty or fifty times. No, wait, they took that bit back. "
+      + "They have been to prison just the once. Is that normal? I don't go out much.",
+    "They have been married more times than anyone in Wales. No, wait, they took that bit back.",
+    "They have done karaoke only twice. I nearly put my head down on the belt.",
+  ]
+}
+
+// Returns her closing line, Bea's reply, the banner and the tally.
+fn ending(statements: [Statement]) -> Text {
+  exchange(statements, []).split_text("\n\n").list().last_items(3).join("\n\n")
+}
+
+test "answers that you took back don't change the verdict, the tally or what Bea asks" {
+  facts = each(heard(charmed: 6), heard(charmed: 7), heard(puzzled: 1), heard(alarmed: 1))
+  others = each(heard(charmed: 3), heard(impressed: 3), heard(puzzled: 3), heard(alarmed: 3))
+  expect ending(stated(facts) + taken_back(others)) == ending(stated(facts))
+}
+
+test "if nothing stands, her sister asks about the list" {
+  expect exchange(taken_back(heard(alarmed: 1)), []).contains("Bea   did you even use the list\n")
 }

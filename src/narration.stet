@@ -25,7 +25,7 @@ pub fn opening(talk: Conversation) -> Text {
 // `evening` is as the turn left it.
 pub fn turn(played: Turn, evening: Evening) -> Text {
   action = match played.action {
-    :answered(fact, is_late) => answer(fact, is_late, evening.talk.facts)
+    :answered(fact, is_late) => answer(fact, is_late, evening.talk.facts())
     :blurted(remark) => yours(remark) + aside(nth(blank_looks, evening.talk.strays.size))
     :ate(dish) => aside("{mouthful(dish)} She waits politely while you chew.")
     :waited => aside(nth(silences, evening.turns_left))

@@ -50,3 +50,11 @@ pub fn Fact.told_to_sister(self) -> Text {
 pub fn Fact.repeated_by_sister(self) -> Text {
   fill(turn_around(@question.prompt().fact), @question.earlier, @answer, :sister)
 }
+
+// A fact that she heard you give.
+pub data Statement { fact: Fact, is_taken_back: Bool = false }
+
+// Returns the facts that you haven't taken back, in the order that you gave them.
+pub fn standing(statements: [Statement]) -> List<Fact> {
+  statements.filter(statement => not statement.is_taken_back).map(statement => statement.fact)
+}
