@@ -8,7 +8,8 @@ pub type Conversation {
   pub readonly open: List<Question> = [],
   pub readonly statements: List<Statement> = [],
   pub readonly strays: List<Remark> = [],  // the remarks that answered nothing
-  pub readonly agenda: List<Topic>,        // the topics that she has yet to raise, next first
+  pub readonly agenda: List<Topic>,  // the topics that she has yet to raise, next first
+  pub readonly answered_at: Size = 0,  // where in `open` the question that you last answered was
 }
   // She never takes a remark as the answer to a question that it can't answer.
   claim every said in @statements { said.fact.answer.answers(said.fact.question.wants()) }
@@ -29,9 +30,12 @@ pub spec fn is_latest_fit(open: [Question], at: Int, remark: Remark) -> Bool {
     and every later in at + 1..open.size { not remark.answers(open[later].wants()) }
 }
 
-// Returns the fact that she takes from the remark, or none if it answers no open question.
-pub fn Conversation.hear(edit self, remark: Remark) -> Fact? {
-  claim (result is none) == every question in old @open { not remark.answers(question.wants()) }
+// Tries the remark against the earliest `among` of the open questions. Returns the fact that she
+// takes from it, or none if it answers none of them.
+pub fn Conversation.hear(edit self, remark: Remark, among: Size) -> Fact? {
+  require among <= @open.size
+  claim (result is none)
+    == every question in (old @open)[..among] { not remark.answers(question.wants()) }
   claim if result is some(fact) {
     fact.answer == remark
       and @statements == old @statements + [Statement { fact }]
@@ -41,22 +45,48 @@ pub fn Conversation.hear(edit self, remark: Remark) -> Fact? {
   }
 
   // The remark closes the latest question that it fits, and leaves all the others open.
-  claim every at in 0..(old @open).size {
-    if is_latest_fit(old @open, at, remark) {
+  claim every at in 0..among {
+    if is_latest_fit((old @open)[..among], at, remark) {
       result is some(fact)
         and fact.question == (old @open)[at]
         and @open == (old @open)[..at] + (old @open)[at + 1..]
+        and @answered_at == at
     }
   }
 
-  at = @open.find_last_where(question => remark.answers(question.wants())) else {
+  at = @open[..among].find_last_where(question => remark.answers(question.wants())) else {
     @strays.push(remark)
     return none
   }
 
   fact = Fact { question: @open.remove(at), answer: remark }
   @statements.push(Statement { fact })
+  @answered_at = at
   fact
+}
+
+// Whether she has responded to your last answer, and nothing has been said since. Its follow-up, if
+// it has one, is then her latest question.
+pub spec fn can_take_back(talk: Conversation) -> Bool {
+  talk.statements.last() is some(said)
+    and not said.is_taken_back
+    and if said.fact.follow_up() is some(next) {
+      talk.open.last() == next and talk.answered_at < talk.open.size
+    } else {
+      talk.answered_at <= talk.open.size
+    }
+}
+
+// Takes back your last answer, and returns the fact that it gave. She drops its follow-up, and its
+// question is open again at `answered_at`.
+pub fn Conversation.take_back(edit self) -> Fact {
+  proved require can_take_back(self)
+
+  edit said = @statements.last() else panic("you have just answered")
+  said.is_taken_back = true
+  if said.fact.follow_up() is not none { _ = @open.pop() }
+  @open.insert(@answered_at, said.fact.question)
+  said.fact
 }
 
 // Asks about the fact, and returns the question, unless its topic has run out.

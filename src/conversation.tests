@@ -5,19 +5,21 @@ fn after_asking(agenda: [Topic]) -> Conversation {
   talk
 }
 
-fn Conversation.understands(edit self, remark: Remark) -> Text? { @hear(remark)?.told_to_you() }
+fn Conversation.hears(edit self, remark: Remark) -> Fact? { @hear(remark, @open.size) }
+
+fn Conversation.understands(edit self, remark: Remark) -> Text? { @hears(remark)?.told_to_you() }
 
 test "only twice answers whichever question came last" {
   topic = each(Topic.marriage, Topic.prison, Topic.karaoke)
   others = [Topic.marriage, Topic.prison, Topic.karaoke].filter(other => other != topic)
   var talk = after_asking(others + [topic])
-  expect talk.hear(:only_twice)?.question.topic == topic
+  expect talk.hears(:only_twice)?.question.topic == topic
   expect talk.open.map(question => question.topic) == others
 }
 
 test "a remark passes over the questions that it can't answer" {
   var talk = after_asking([:prison, :karaoke])
-  karaoke = talk.hear(:just_once) else panic("it fits")
+  karaoke = talk.hears(:just_once) else panic("it fits")
   expect talk.pursue(karaoke)?.text() == "Who did you sing your last duet with?"
 
   expect talk.understands(:only_twice) == "You have been to prison only twice."
@@ -28,7 +30,7 @@ test "a remark passes over the questions that it can't answer" {
 test "a remark of two kinds goes to the later of the questions that it fits" {
   var talk = after_asking([:prison, :karaoke])
   for remark in [Remark.just_once, Remark.only_twice] {
-    _ = talk.pursue(talk.hear(remark) else panic("it fits"))
+    _ = talk.pursue(talk.hears(remark) else panic("it fits"))
   }
 
   expect talk.understands(:goose) == "You were put away for stealing an extremely angry goose."
@@ -37,7 +39,7 @@ test "a remark of two kinds goes to the later of the questions that it fits" {
 
 test "a remark that fits nothing tells her nothing" {
   var talk = after_asking([:marriage])
-  expect talk.hear(:crowbar) is none
+  expect talk.hears(:crowbar) is none
   expect talk.statements == [] and talk.strays == [:crowbar] and talk.open.size == 1
 }
 
@@ -45,4 +47,40 @@ test "she runs out of topics" {
   var talk = after_asking([:marriage])
   expect talk.change_subject() is none
   expect talk.open.size == 1
+}
+
+// You give the answer, and she follows it up or changes the subject.
+fn Conversation.is_told(edit self, remark: Remark) {
+  fact = @hears(remark) else panic("it fits")
+  _ = @pursue(fact) else @change_subject()
+}
+
+test "taking an answer back reopens its question in its old place, and drops the follow-up" {
+  before = after_asking([:karaoke, :home, :work])
+  var talk = copy before
+  remark = each(Remark.only_twice, Remark.mother, Remark.love)
+  talk.is_told(remark)
+
+  fact = talk.take_back()
+  expect fact.answer == remark and fact.question == talk.open[talk.answered_at]
+  expect talk.open == before.open
+  expect talk.statements == [Statement { fact, is_taken_back: true }] and talk.facts() == []
+}
+
+test "a topic that she raised after the answer stays open" {
+  var talk = Conversation([:karaoke, :home])
+  _ = talk.change_subject()
+  for remark in [Remark.only_twice, :mother, :kettle, :love] { talk.is_told(remark) }
+
+  expect talk.take_back().told_to_you() == "You gave up singing for love."
+  expect talk.open.map(question => question.text())
+    == ["Why did you give up singing?", "Who do you live with?"]
+  expect talk.facts().map(fact => fact.answer) == [:only_twice, :mother, :kettle]
+}
+
+test "a remark can be tried against only the earlier questions" {
+  topics = [Topic.marriage, :prison, :karaoke]
+  among = each(0..=3)
+  var talk = after_asking(topics)
+  expect talk.hear(:only_twice, among)?.question.topic == topics[..among].last()
 }

@@ -155,7 +155,7 @@ fn Evening.act(edit self, move: Move) -> Action {
     :dish(dish) => :ate(dish)
     :remark(remark) => {
       fits_latest = @talk.open.last() is some(latest) and remark.answers(latest.wants())
-      fact = @talk.hear(remark) else return :blurted(remark)
+      fact = @talk.hear(remark, @talk.open.size) else return :blurted(remark)
       :answered(fact, not fits_latest)
     }
   }
