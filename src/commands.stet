@@ -9,6 +9,7 @@ pub fn parse(line: Str, belt: Belt) -> Command {
   typed = line.trim().lower_ascii()
   match typed {
     "" | "w" | "wait" => :play(:wait)
+    "s" | "sorry" => :play(:take_back)
     "q" | "questions" => :questions
     "?" | "h" | "help" => :help
     "leave" | "quit" | "exit" => :leave

@@ -15,6 +15,7 @@ expect parsed("LEAVE") == :leave
 
 test "each command has its other spellings" {
   expect parsed("w") == :play(:wait)
+  expect parsed(each("sorry", "s", "S", " SoRRy ")) == :play(:take_back)
   expect parsed("questions") == :questions
   expect parsed(each("h", "help")) == :help
   expect parsed(each("quit", "exit")) == :leave

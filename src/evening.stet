@@ -1,7 +1,7 @@
 // The date itself, a turn at a time: you act, she responds, and the belt moves on.
 import random
 import ./belt { Belt, Dish, Position, belt_size, stride }
-import ./conversation { Conversation, is_latest_fit }
+import ./conversation { Conversation, can_take_back, is_latest_fit }
 import ./questions { Fact, Question, Statement }
 import ./remarks { Remark }
 import ./topics { Topic }
@@ -11,21 +11,29 @@ pub const turns_per_evening = 20
 // She's nervous, and asks this many before you can get a word in.
 const opening_questions = 2
 
-pub type Move = pick_up(Position) | wait
+const take_backs_per_evening = 3
+
+pub type Move = pick_up(Position) | wait | take_back
+
+// Why you can't take an answer back.
+pub type Refusal = no_answer | too_many
 
 // `is_late` says that she had asked something else since the question that you answered.
 pub type Action = answered(fact: Fact, is_late: Bool) | blurted(Remark) | ate(Dish) | waited
 
-// What you did in a turn, and what she asked next.
-pub data Turn { action: Action, question: Question? }
+// What you did in a turn, and what she asked next. If you took an answer back, `action` is what she
+// made of the same remark when she tried it again.
+pub data Turn { taken_back: Fact?, action: Action, question: Question? }
 
 pub type Evening {
   pub readonly belt: Belt,
   pub readonly talk: Conversation,
   pub readonly turns_left: Size = turns_per_evening,
+  pub readonly has_just_answered: Bool = false,
 }
   // The chef never runs out: there's a fresh remark for each turn that's left.
   claim @belt.unserved.size >= @turns_left
+  claim if @has_just_answered and @turns_left > 0 { can_take_back(@talk) }
 
 pub fn Evening.new(seed: u64) -> Evening {
   claim result.talk.statements == [] and result.talk.strays == []
@@ -43,6 +51,14 @@ pub fn Evening.new(seed: u64) -> Evening {
 
 pub fn Evening.is_over(self) -> Bool { @turns_left == 0 }
 
+// Returns why this move can't be played, or none if it can.
+pub fn Evening.refusal(self, move: Move) -> Refusal? {
+  if move is not :take_back { return none }
+  if not @has_just_answered { return :no_answer }
+  used = @talk.statements.count(said => said.is_taken_back)
+  if used >= take_backs_per_evening { :too_many } else { none }
+}
+
 // Returns the remark that this move would say.
 spec fn spoken(belt: Belt, move: Move) -> Remark? {
   if move is :pick_up(position) and belt.plates[position] is :remark(remark) {
@@ -58,7 +74,7 @@ spec fn with_latest(open: [Question], asked: Question?) -> [Question] {
 }
 
 pub fn Evening.play(edit self, move: Move) -> Turn {
-  require not @is_over()
+  require not @is_over() and @refusal(move) is none
   claim never panics
   claim @turns_left == old @turns_left - 1
 
@@ -109,6 +125,7 @@ pub fn Evening.play(edit self, move: Move) -> Turn {
   // If you say nothing, the turn is told as a silence, or as the dish that you took.
   claim match move {
     :wait => result.action == :waited
+    :take_back => result.action is :answered(_, true) | :blurted(_)
     :pick_up(position) => if (old @belt.plates)[position] is :dish(dish) {
       result.action == :ate(dish)
     }
@@ -141,28 +158,37 @@ pub fn Evening.play(edit self, move: Move) -> Turn {
   }
 
   @turns_left -= 1
-  action = @act(move)
+  @has_just_answered = false
+  taken_back = if move is :take_back { @talk.take_back() } else { none }
+  action = if taken_back is some(fact) { @say(fact.answer, @talk.answered_at) } else { @act(move) }
   @belt.advance()
   question = if @is_over() { none } else { @respond(action) }
-  Turn { action, question }
+  @has_just_answered = action is :answered(_, _)
+  Turn { taken_back, action, question }
 }
 
 fn Evening.act(edit self, move: Move) -> Action {
-  proved require @belt.unserved.size > @turns_left
+  proved require @belt.unserved.size > @turns_left and not @has_just_answered
 
   :pick_up(position) = move else return :waited
   match @belt.pick_up(position) {
     :dish(dish) => :ate(dish)
-    :remark(remark) => {
-      fits_latest = @talk.open.last() is some(latest) and remark.answers(latest.wants())
-      fact = @talk.hear(remark, @talk.open.size) else return :blurted(remark)
-      :answered(fact, not fits_latest)
-    }
+    :remark(remark) => @say(remark, @talk.open.size)
   }
+}
+
+// She tries the remark against the earliest `among` of the open questions.
+fn Evening.say(edit self, remark: Remark, among: Size) -> Action {
+  proved require among <= @talk.open.size and not @has_just_answered
+
+  fact = @talk.hear(remark, among) else return :blurted(remark)
+  :answered(fact, @talk.answered_at < @talk.open.size)
 }
 
 // She can't bear a silence, but she won't ask anything while your mouth is full.
 fn Evening.respond(edit self, action: Action) -> Question? {
+  proved require not @has_just_answered
+
   match action {
     :answered(fact, _) => @talk.pursue(fact) else @talk.change_subject()
     :blurted(_) | :waited => @talk.change_subject()

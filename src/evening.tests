@@ -1,20 +1,35 @@
 import ./belt { Plate, reach }
-import ./helpers { answers_by_ear, expect_lines }
+import ./helpers { answers_by_ear, expect_lines, playable }
 
 // A second account of the rules, from the words of the spec. It tells what a remark can answer from
 // the words of the question, and sees the belt as a ring that stays put while you move along it.
+// It keeps every question that she has asked in its place, and only marks those that are closed.
 type Model {
   ring: List<Plate>,
   front: Int = 0,
-  open: List<Question>,
-  facts: List<Fact> = [],
+  asked: List<Question>,
+  closed: Set<Int> = Set(),
+  just_answered: Int? = none,
+  sorries: Int = 0,
+  statements: List<Statement> = [],
   strays: List<Remark> = [],
 }
 
-fn Model.say(edit self, remark: Remark) {
-  for at in reverse 0..@open.size {
-    if answers_by_ear(remark, @open[at].text()) {
-      @facts.push(Fact { question: @open.remove(at), answer: remark })
+fn Model.open(self) -> List<Question> {
+  var open = List<Question>()
+  for at, question in @asked {
+    if not @closed.has(at) { open.push(question) }
+  }
+
+  open
+}
+
+fn Model.say(edit self, remark: Remark, asked_before: Int) {
+  for at in reverse 0..asked_before {
+    if not @closed.has(at) and answers_by_ear(remark, @asked[at].text()) {
+      @statements.push(Statement { fact: Fact { question: @asked[at], answer: remark } })
+      @closed.add(at)
+      @just_answered = at
       return
     }
   }
@@ -22,15 +37,37 @@ fn Model.say(edit self, remark: Remark) {
   @strays.push(remark)
 }
 
+fn Model.refusal_of_sorry(self) -> Refusal? {
+  if @just_answered is none { :no_answer } else if @sorries == 3 { :too_many } else { none }
+}
+
+fn Model.sorry(edit self, reopened: Int) {
+  fact = (@statements.pop() else panic("there was an answer")).fact
+  @statements.push(Statement { fact, is_taken_back: true })
+  @sorries += 1
+  _ = @closed.swap_remove(reopened)
+  for at, question in @asked {
+    if question.earlier.has(fact.answer) { @closed.add(at) }
+  }
+
+  @say(fact.answer, reopened)
+}
+
 test "a whole evening agrees with a plain model" (seed: u64, moves: [Move; turns_per_evening]) {
   var evening = Evening(seed)
-  var model = Model { ring: evening.belt.plates, open: evening.talk.open }
+  var model = Model { ring: evening.belt.plates, asked: evening.talk.open }
   var seen = Set.of(model.ring)
-  for move in moves {
+  for move in playable(seed, moves) {
+    expect evening.refusal(:take_back) == model.refusal_of_sorry()
     turn = evening.play(move)
+    previous = model.just_answered.take()
+    if move is :take_back {
+      model.sorry(previous else panic("it would have been refused"))
+    }
+
     if move is :pick_up(position) {
       slot = (model.front + position) % 15
-      if model.ring[slot] is :remark(remark) { model.say(remark) }
+      if model.ring[slot] is :remark(remark) { model.say(remark, model.asked.size) }
 
       fresh = evening.belt.plates[(position + 12) % 15]
       expect fresh is :remark(_) and not seen.has(fresh)
@@ -39,11 +76,11 @@ test "a whole evening agrees with a plain model" (seed: u64, moves: [Move; turns
     }
 
     model.front = (model.front + 3) % 15
-    if turn.question is some(question) { model.open.push(question) }
+    if turn.question is some(question) { model.asked.push(question) }
 
     expect evening.belt.plates == model.ring[model.front..] + model.ring[..model.front]
-    expect evening.talk.open == model.open
-    expect evening.talk.facts() == model.facts and evening.talk.strays == model.strays
+    expect evening.talk.open == model.open()
+    expect evening.talk.statements == model.statements and evening.talk.strays == model.strays
   }
 
   expect evening.is_over()
@@ -51,7 +88,7 @@ test "a whole evening agrees with a plain model" (seed: u64, moves: [Move; turns
 
 test "she asks only about what you really said" (seed: u64, moves: [Move; turns_per_evening]) {
   var evening = Evening(seed)
-  for move in moves {
+  for move in playable(seed, moves) {
     question = evening.play(move).question else continue
     on_topic = evening.talk.facts().filter(fact => fact.question.topic == question.topic)
     expect question.earlier == on_topic.map(fact => fact.answer)
@@ -71,7 +108,7 @@ test "she asks nothing while you eat" (seed: u64) {
 
   position =
     evening.belt.plates.find_where(plate => plate is :dish(_)) else panic("one is in reach")
-  expect evening.play(:pick_up(position)) is Turn { action: :ate(_), question: none }
+  expect evening.play(:pick_up(position)) is Turn { action: :ate(_), question: none, .. }
 }
 
 test "she raises each of the fourteen topics once" (seed: u64) {

@@ -1,7 +1,7 @@
 // What the tests of several modules share.
 import ./belt { reach }
 import ./description { warmth }
-import ./evening { Evening, Move }
+import ./evening { Evening, Move, Turn }
 import ./questions { Fact, Question, Statement }
 import ./remarks { Kind, Remark }
 import ./topics { Topic }
@@ -101,4 +101,33 @@ pub fn tactful_moves(seed: u64) -> List<Move> {
   }
 
   moves
+}
+
+// Returns the moves with a plate taken in place of each `sorry` that would be refused, so that
+// every one of them takes a turn.
+pub fn playable(seed: u64, moves: [Move]) -> List<Move> {
+  var evening = Evening(seed), allowed = List<Move>()
+  for turn, wanted in moves {
+    move: Move = if evening.refusal(wanted) is none { wanted } else { :pick_up(turn % reach) }
+    _ = evening.play(move)
+    allowed.push(move)
+  }
+
+  allowed
+}
+
+// What you conveyed, going by the turns and not by what she remembers.
+pub data Conveyed { statements: List<Statement> = [], strays: List<Remark> = [] }
+
+pub fn Conveyed.add(edit self, turn: Turn) {
+  if turn.taken_back is some(fact) {
+    expect @statements.pop() == Statement { fact }
+    @statements.push(Statement { fact, is_taken_back: true })
+  }
+
+  match turn.action {
+    :answered(fact, _) => @statements.push(Statement { fact })
+    :blurted(remark) => @strays.push(remark)
+    :ate(_) | :waited => {}
+  }
 }

@@ -43,7 +43,9 @@ fn obey(edit evening: Evening, line: [u8]) -> Bool {
   claim result == not (last commands.parse returned :leave)
 
   match commands.parse(line.utf8_lossy(), evening.belt) {
-    :play(move) => {
+    :play(move) => if evening.refusal(move) is some(reason) {
+      show(narration.refusal(reason))
+    } else {
       turn = evening.play(move)
       show(narration.turn(turn, evening))
       if not evening.is_over() { show(display.counter(evening)) }

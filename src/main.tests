@@ -1,10 +1,8 @@
 // These tests run the real main on a simulated machine.
 import server/scenarios { becomes_true, run_command, start_command }
 import ./evening { Move }
-import ./helpers { stated, tactful_moves, unwrapped }
+import ./helpers { Conveyed, playable, tactful_moves, unwrapped }
 import ./player { Player, screens }
-import ./questions { Fact }
-import ./remarks { Remark }
 
 fn with_game(scene: fn()) { scenarios.run(main, autostart: false, scene) }
 
@@ -74,7 +72,12 @@ test "the first screen" with scenarios {
 
 // Returns what the game prints for these moves.
 fn played(seed: u64, moves: [Move]) -> Text {
-  lines = moves.map(move => if move is :pick_up(position) { "{position + 1}" } else { "wait" })
+  lines = moves.map(move => match move {
+    :pick_up(position) => "{position + 1}"
+    :wait => "wait"
+    :take_back => "sorry"
+  })
+
   transcript(seed, lines.map(line => line[..]))
 }
 
@@ -86,23 +89,26 @@ test "her message is about all that you said, whenever you leave" (
   turns: Turns,
 ) with scenarios {
   with_game(() => {
-    text = played(seed, moves[..turns])
+    allowed = playable(seed, moves[..turns])
+    text = played(seed, allowed)
     shown = screens(text)
-    var evening = Evening(seed), facts = List<Fact>(), strays = List<Remark>()
-    for turn, move in moves[..turns] {
-      match evening.play(move).action {
-        :answered(fact, _) => {
-          expect shown[turn].story.contains("Nora \"{fact.reply()}\"")
-          expect shown[turn].story.contains("[Nora is {fact.mood()}. {fact.told_to_you()}]")
-          facts.push(fact)
-        }
-        :blurted(remark) => strays.push(remark)
-        :ate(_) | :waited => {}
+    var evening = Evening(seed), conveyed = Conveyed {}
+    for at, move in allowed {
+      turn = evening.play(move)
+      conveyed.add(turn)
+      if turn.taken_back is some(fact) {
+        expect shown[at].story.contains("[Taken back: {fact.told_to_you()}]")
+      }
+
+      if turn.action is :answered(fact, _) {
+        expect shown[at].story.contains("Nora \"{fact.reply()}\"")
+        expect shown[at].story.contains("[Nora is {fact.mood()}. {fact.told_to_you()}]")
       }
     }
 
+    letter = message.exchange(conveyed.statements, conveyed.strays)
     farewell = "To have this evening again, use --seed {seed}.\n"
-    expect text.ends_with("\n\n{message.exchange(stated(facts), strays)}\n{farewell}")
+    expect text.ends_with("\n\n{letter}\n{farewell}")
     expect text.contains("The belt stops.") == (turns == 20)
   })
 }

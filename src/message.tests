@@ -1,5 +1,5 @@
 import ./evening { Evening, Move, turns_per_evening }
-import ./helpers { all_facts, first_fact, heard, stated, taken_back, unwrapped }
+import ./helpers { Conveyed, all_facts, first_fact, heard, playable, stated, taken_back, unwrapped }
 import ./questions { Question }
 import ./remarks { Tone }
 import ./topics { Topic }
@@ -112,16 +112,21 @@ test "any fact means the same when her sister repeats it" {
   }
 }
 
+fn as_told(said: Statement) -> Text {
+  retraction = if said.is_taken_back { " No, wait, they took that bit back." } else { "" }
+  said.fact.told_to_sister() + retraction
+}
+
 // Checks the message as it's printed: it has each of these sentences once, and besides them only
-// reviewed lines. Her sister can only repeat one of the facts.
-fn check_only_conveyed(facts: [Fact], strays: [Remark]) {
-  page = unwrapped(exchange(stated(facts), strays))
+// reviewed lines. Her sister can only repeat one of the facts that stand.
+fn check_only_conveyed(statements: [Statement], strays: [Remark]) {
+  page = unwrapped(exchange(statements, strays))
   [_, letter, reply] = page.split_text("= Bea well?? what are they like Nora ")
       .flat_map(part => part.split_text(" Bea ").list())
     else panic("it has three parts")
 
   var rest: Text = letter
-  told = facts.map(fact => fact.told_to_sister())
+  told = statements.map(as_told)
   for sentence in told + strays.map(remark => "\"{remark.said}.\"") {
     expect rest.count(sentence) == 1
     rest = rest.replace(sentence, "")
@@ -134,23 +139,19 @@ fn check_only_conveyed(facts: [Fact], strays: [Remark]) {
   expect rest.is_blank()
 
   repeated = meaning(:bea, reply.cut_text(" ==").0.trim_prefix("nora. go back to the part where "))
-  expect facts.is_empty() or told.any(sentence => meaning(:nora, sentence) == repeated)
+  believed = statements.filter(said => not said.is_taken_back).map(as_told)
+  expect believed.is_empty() == reply.starts_with("did you even use the list ==")
+  expect believed.is_empty() or believed.any(sentence => meaning(:nora, sentence) == repeated)
 }
 
 test "take away what you conveyed, and only her feelings are left" (
   seed: u64,
   moves: [Move; turns_per_evening],
 ) {
-  var evening = Evening(seed), facts = List<Fact>(), strays = List<Remark>()
-  for move in moves {
-    match evening.play(move).action {
-      :answered(fact, _) => facts.push(fact)
-      :blurted(remark) => strays.push(remark)
-      :ate(_) | :waited => {}
-    }
-  }
+  var evening = Evening(seed), conveyed = Conveyed {}
+  for move in playable(seed, moves) { conveyed.add(evening.play(move)) }
 
-  check_only_conveyed(facts, strays)
+  check_only_conveyed(conveyed.statements, conveyed.strays)
 }
 
 // The order that NOTES.md gives.
@@ -165,19 +166,24 @@ test "each topic is printed in the order that you told it, with her strongest fe
   moves: [Move; turns_per_evening],
 ) {
   var evening = Evening(seed)
-  for move in moves { _ = evening.play(move) }
+  for move in playable(seed, moves) { _ = evening.play(move) }
 
   facts = evening.talk.facts()
   page = exchange(evening.talk.statements, evening.talk.strays)
   printed = page.split_text("\n\n").list()[2..].map(unwrapped)
 
-  // You first spoke of a topic when you answered its first question.
-  for at, first in facts.filter(fact => fact.question.earlier.is_empty()) {
-    on_topic = facts.filter(fact => fact.question.topic == first.question.topic)
-    story = on_topic.map(fact => fact.told_to_sister()).join(" ")
-    expect reviewed_feelings.any(((mood, feeling)) => {
-      mood == strongest_mood(on_topic) and printed[at].trim_prefix("Nora ") == "{story} {feeling}"
-    })
+  // An answer that you took back counts as speaking of its topic.
+  for at, on_topic in evening.talk.statements.group_by(said => said.fact.question.topic).values() {
+    story = on_topic.map(as_told).join(" ")
+    paragraph = printed[at].trim_prefix("Nora ")
+    believed = on_topic.filter(said => not said.is_taken_back).map(said => said.fact)
+    if believed.is_empty() {
+      expect paragraph == story
+    } else {
+      expect reviewed_feelings.any(((mood, feeling)) => {
+        mood == strongest_mood(believed) and paragraph == "{story} {feeling}"
+      })
+    }
   }
 
   if facts.last_where(fact => fact.mood() == strongest_mood(facts)) is some(fact) {
@@ -194,7 +200,7 @@ test "nothing is cut from a message that has every topic and twenty stray remark
     Fact { question, answer: answer else panic("there's one in each tone") }
   })
 
-  check_only_conveyed(facts, Remark.all[..20])
+  check_only_conveyed(stated(facts), Remark.all[..20])
 }
 
 test "alarm outweighs puzzlement, which outweighs being impressed, and that being charmed" {

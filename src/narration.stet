@@ -1,7 +1,7 @@
 // Tells what was said and done at the counter.
 import ./belt { Dish }
 import ./conversation { Conversation }
-import ./evening { Evening, Turn }
+import ./evening { Evening, Refusal, Turn }
 import ./layout { labeled, paragraph, rule }
 import ./questions { Fact }
 import ./remarks { Remark }
@@ -25,13 +25,20 @@ pub fn opening(talk: Conversation) -> Text {
 // `evening` is as the turn left it.
 pub fn turn(played: Turn, evening: Evening) -> Text {
   action = match played.action {
-    :answered(fact, is_late) => answer(fact, is_late, evening.talk.facts())
-    :blurted(remark) => yours(remark) + aside(nth(blank_looks, evening.talk.strays.size))
+    :answered(fact, is_late) =>
+      your_words(played, fact.answer) + answer(fact, is_late, evening.talk.facts())
+    :blurted(remark) =>
+      your_words(played, remark) + aside(nth(blank_looks, evening.talk.strays.size))
     :ate(dish) => aside("{mouthful(dish)} She waits politely while you chew.")
     :waited => aside(nth(silences, evening.turns_left))
   }
 
   action + next_question(played, evening)
+}
+
+pub table refusal(reason: Refusal) -> Str {
+  :no_answer => "There's nothing to take back. It has to be straight after an answer.\n"
+  :too_many  => "She has believed that three times already. This one stands.\n"
 }
 
 pub fn parting(evening: Evening) -> Text {
@@ -45,8 +52,22 @@ pub fn parting(evening: Evening) -> Text {
   )
 }
 
+// Tells how she came to consider the remark: you said it, or took back what it had answered.
+fn your_words(played: Turn, remark: Remark) -> Text {
+  fact = played.taken_back else return yours("{remark.said}.")
+  yours("Sorry, no. I was answering something else.")
+    + hers(reply_to_sorry(fact.mood()))
+    + aside("[Taken back: {fact.told_to_you()}]")
+}
+
+table reply_to_sorry(mood: Mood) -> Str {
+  :alarmed               => "Oh, thank goodness."
+  :puzzled               => "Oh. I did wonder."
+  :charmed or :impressed => "Oh. I'd rather liked that."
+}
+
 fn answer(fact: Fact, is_late: Bool, facts: [Fact]) -> Text {
-  var text = yours(fact.answer)
+  var text = ""
   if is_late {
     text += aside("It takes her a moment. You must mean: {fact.question.text()}")
   }
@@ -68,7 +89,7 @@ fn next_question(played: Turn, evening: Evening) -> Text {
   aside("She turns the list over, but there's nothing on the back.")
 }
 
-fn yours(remark: Remark) -> Text { labeled("You   ", "\"{remark.said}.\"") }
+fn yours(speech: Str) -> Text { labeled("You   ", "\"{speech}\"") }
 fn hers(speech: Str) -> Text { labeled("Nora  ", "\"{speech}\"") }
 fn aside(text: Str) -> Text { labeled("      ", text) }
 
