@@ -13,11 +13,13 @@ const minutes_per_turn = 5
 pub fn help() -> Text {
   paragraph(
     "She takes each remark as the answer to the latest open question that it can grammatically "
-      + "answer. Three plates go by each turn, and what you leave comes round again."
+      + "answer. A person can be a \"what\", and a place a \"when\". Three plates go by each turn, "
+      + "and what you leave comes round again."
   )
     + "\n"
     + "  1 to 6       take a plate, and say it or eat it (or type its words)\n"
     + "  wait, Enter  say nothing, and she'll try another topic\n"
+    + "  sorry        take back the answer that you just gave (three times at most)\n"
     + "  questions    list all that's still open\n"
     + "  help         show this again\n"
     + "  leave        end the date early\n"

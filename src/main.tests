@@ -133,10 +133,28 @@ test "tact earns a second date, even if you leave early" with scenarios {
 
 test "a line that isn't a move costs no turn" with scenarios {
   with_game(() => {
-    complaint = "That isn't within reach. Type 1 to 6, wait, questions, help or leave.\n\n"
+    complaint = "That isn't within reach. Type 1 to 6, wait, sorry, questions, help or leave.\n\n"
     expect transcript(1, ["7", "2", "hello", "0", "5"]).replace(complaint, "")
       == transcript(1, ["2", "5"])
     expect not transcript(1, ["help", "questions", "x"]).contains("19 turns left")
+  })
+}
+
+test "the help gives each command, and the rule for people and places" with scenarios {
+  with_game(() => {
+    help = """
+      She takes each remark as the answer to the latest open question that it can
+      grammatically answer. A person can be a "what", and a place a "when". Three
+      plates go by each turn, and what you leave comes round again.
+
+        1 to 6       take a plate, and say it or eat it (or type its words)
+        wait, Enter  say nothing, and she'll try another topic
+        sorry        take back the answer that you just gave (three times at most)
+        questions    list all that's still open
+        help         show this again
+        leave        end the date early
+      """
+    expect transcript(7, []).contains("\n\n{help}\n\n== 7:30")
   })
 }
 
