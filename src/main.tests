@@ -1,7 +1,7 @@
 // These tests run the real main on a simulated machine.
 import server/scenarios { becomes_true, run_command, start_command }
 import ./evening { Move }
-import ./helpers { Conveyed, playable, tactful_moves, unwrapped }
+import ./helpers { Conveyed, expect_lines, playable, tactful_moves, unwrapped }
 import ./player { Player, screens }
 
 fn with_game(scene: fn()) { scenarios.run(main, autostart: false, scene) }
@@ -270,6 +270,79 @@ test "an object doesn't answer who, nor a plain time where" with scenarios {
     expect unwrapped(text).contains(`to nothing: "Half a ton of caviar." "Last Christmas." I keep`)
     expect text.contains("charmed 0, impressed 0, puzzled 0, alarmed 0, answered nothing 2")
   })
+}
+
+// Checks all that's printed from the first sorry on, apart from the belts.
+fn check_sorry(seed: u64, typed: Str, expected: [u8]) {
+  with_game(() => {
+    parts = transcript(seed, typed.split_text(", ").list()).split_text("\n\n").list()
+    start =
+      parts.find_where(part => part.starts_with(`You   "Sorry`) or part.starts_with("There's"))
+    shown = parts[(start else panic("you never said sorry"))..]
+    text = shown.filter(part => not part.starts_with("Last chance:")).join("\n\n")
+    expect_lines(text.lines().map(line => "{line}"), expected)
+  })
+}
+
+const karaoke_evening: [u8] = embed "golden/sorry/karaoke.txt"
+
+test "only twice can be taken back from prison, and given to karaoke" with scenarios {
+  typed = "only twice, sorry, leave"
+  check_sorry(1837, typed, karaoke_evening)
+}
+
+const fits_nothing_evening: [u8] = embed "golden/sorry/fits_nothing.txt"
+
+test "a remark that's taken back and fits no earlier question answers nothing" with scenarios {
+  typed = "my getaway driver, sorry, leave"
+  check_sorry(210, typed, fits_nothing_evening)
+}
+
+const twice_evening: [u8] = embed "golden/sorry/twice.txt"
+
+test "the new answer can be taken back too, so that the remark goes further back" with scenarios {
+  typed = "wait, more times than anyone in wales, sorry, sorry, leave"
+  check_sorry(634, typed, twice_evening)
+}
+
+const reopened_evening: [u8] = embed "golden/sorry/reopened.txt"
+
+test "a later remark can answer the reopened question" with scenarios {
+  typed = "in the bath, my uncle keith, sorry, a champion racehorse, leave"
+  check_sorry(1167, typed, reopened_evening)
+}
+
+const new_topic_evening: [u8] = embed "golden/sorry/new_topic.txt"
+
+test "a new topic stays open when the answer before it is taken back" with scenarios {
+  typed = "my mother, an extremely angry goose, in the garden shed, because i needed an alibi, "
+    + "sorry, leave"
+  check_sorry(135, typed, new_topic_evening)
+}
+
+const refused_evening: [u8] = embed "golden/sorry/refused.txt"
+
+test "sorry has to follow an answer, but lines that take no turn don't come between"
+    with scenarios {
+  typed = "sorry, my mother, questions, oops, S, sorry, only twice, salmon nigiri, sorry, leave"
+  check_sorry(7, typed, refused_evening)
+}
+
+const three_times_evening: [u8] = embed "golden/sorry/three_times.txt"
+
+test "she believes sorry only three times" with scenarios {
+  typed = "a hot-water bottle, sorry, in the bath, sorry, in a tunnel under the bank, sorry, "
+    + "my mother, sorry, wait, sorry, leave"
+  check_sorry(3, typed, three_times_evening)
+}
+
+const last_turn_evening: [u8] = embed "golden/sorry/last_turn.txt"
+
+test "sorry on the last turn can save the second date, and she asks nothing more" with scenarios {
+  typed = "for the good of the nation, wait, just the once, in the garden shed, in the bath, "
+    + "a chandelier, for forty days and forty nights, wait, at a picnic, wait, wait, wait, wait, "
+    + "at my nan's, for love, wait, wait, wait, an extremely angry goose, sorry"
+  check_sorry(28, typed, last_turn_evening)
 }
 
 test "each line is answered before the next is typed" with scenarios {
