@@ -1,5 +1,5 @@
 import ./belt { Plate, reach }
-import ./helpers { answers_by_ear, expect_lines, playable }
+import ./helpers { Turns, answers_by_ear, apologetic_moves, expect_lines, playable }
 
 // A second account of the rules, from the words of the spec. It tells what a remark can answer from
 // the words of the question, and sees the belt as a ring that stays put while you move along it.
@@ -53,11 +53,11 @@ fn Model.sorry(edit self, reopened: Int) {
   @say(fact.answer, reopened)
 }
 
-test "a whole evening agrees with a plain model" (seed: u64, moves: [Move; turns_per_evening]) {
+fn check_against_model(seed: u64, moves: [Move]) {
   var evening = Evening(seed)
   var model = Model { ring: evening.belt.plates, asked: evening.talk.open }
   var seen = Set.of(model.ring)
-  for move in playable(seed, moves) {
+  for move in moves {
     expect evening.refusal(:take_back) == model.refusal_of_sorry()
     turn = evening.play(move)
     previous = model.just_answered.take()
@@ -84,6 +84,37 @@ test "a whole evening agrees with a plain model" (seed: u64, moves: [Move; turns
   }
 
   expect evening.is_over()
+}
+
+test "a whole evening agrees with a plain model" (seed: u64, moves: [Move; turns_per_evening]) {
+  check_against_model(seed, playable(seed, moves))
+}
+
+test "an evening full of apologies agrees with the model" (
+  seed: u64,
+  positions: [Position; turns_per_evening],
+  from_turn: Turns,
+) {
+  check_against_model(seed, apologetic_moves(seed, positions, from_turn))
+}
+
+fn rests_on(question: Question, fact: Fact) -> Bool {
+  question.topic == fact.question.topic and question.earlier.has(fact.answer)
+}
+
+test "she never goes on as if an answer that you took back were true" (
+  seed: u64,
+  positions: [Position; turns_per_evening],
+  from_turn: Turns,
+) {
+  var evening = Evening(seed), withdrawn = List<Fact>()
+  for move in apologetic_moves(seed, positions, from_turn) {
+    if evening.play(move).taken_back is some(fact) { withdrawn.push(fact) }
+    for fact in withdrawn {
+      expect not evening.talk.open.any(question => rests_on(question, fact))
+      expect not evening.talk.facts().any(other => other == fact or rests_on(other.question, fact))
+    }
+  }
 }
 
 test "she asks only about what you really said" (seed: u64, moves: [Move; turns_per_evening]) {

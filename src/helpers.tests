@@ -1,5 +1,5 @@
 // What the tests of several modules share.
-import ./belt { reach }
+import ./belt { Position, reach }
 import ./description { warmth }
 import ./evening { Evening, Move, Turn }
 import ./questions { Fact, Question, Statement }
@@ -114,6 +114,22 @@ pub fn playable(seed: u64, moves: [Move]) -> List<Move> {
   }
 
   allowed
+}
+
+pub type Turns = Int where 0 <= it <= 20
+
+// Returns the moves of a player who takes these plates, but from the given turn on says sorry
+// whenever that's allowed. Random moves seldom take one remark back twice, or use up all three.
+pub fn apologetic_moves(seed: u64, positions: [Position], from_turn: Turns) -> List<Move> {
+  var evening = Evening(seed), moves = List<Move>()
+  for turn, position in positions {
+    is_sorry = turn >= from_turn and evening.refusal(:take_back) is none
+    move: Move = if is_sorry { :take_back } else { :pick_up(position) }
+    _ = evening.play(move)
+    moves.push(move)
+  }
+
+  moves
 }
 
 // What you conveyed, going by the turns and not by what she remembers.

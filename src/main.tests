@@ -1,7 +1,10 @@
 // These tests run the real main on a simulated machine.
 import server/scenarios { becomes_true, run_command, start_command }
+import ./belt { Position }
 import ./evening { Move }
-import ./helpers { Conveyed, expect_lines, playable, tactful_moves, unwrapped }
+import ./helpers {
+  Conveyed, Turns, apologetic_moves, expect_lines, playable, tactful_moves, unwrapped,
+}
 import ./player { Player, screens }
 
 fn with_game(scene: fn()) { scenarios.run(main, autostart: false, scene) }
@@ -34,19 +37,30 @@ test "any evening prints whole lines that fit the screen, and ends after twenty 
   })
 }
 
-test "a player who sees only the screen finds that it keeps the rules" (seed: u64, keys: [Key; 20])
-    with scenarios {
+// Each of the lines has to take a turn.
+fn check_as_player(seed: u64, lines: [Str]) {
   with_game(() => {
-    text = transcript(seed, keys.map(key => key.line))
+    text = transcript(seed, lines)
     shown = screens(text)
-    expect shown.size == 20
+    expect shown.size == 20 and text.lines().all(line => line.size <= 78)
 
     var you = Player(text)
     for turn, screen in shown {
       you.look(screen)
-      you.follow(screen, keys[turn].line, shown.get(turn + 1))
+      you.follow(screen, lines[turn], shown.get(turn + 1))
     }
   })
+}
+
+test "a player who sees only the screen finds that it keeps the rules" (seed: u64, keys: [Key; 20])
+    with scenarios {
+  check_as_player(seed, keys.map(key => key.line))
+}
+
+test "so does one who keeps saying sorry" (seed: u64, positions: [Position; 20], from_turn: Turns)
+    with scenarios {
+  lines = apologetic_moves(seed, positions, from_turn).map(line_for)
+  check_as_player(seed, lines.map(line => line[..]))
 }
 
 test "the first screen" with scenarios {
@@ -70,18 +84,19 @@ test "the first screen" with scenarios {
   })
 }
 
-// Returns what the game prints for these moves.
-fn played(seed: u64, moves: [Move]) -> Text {
-  lines = moves.map(move => match move {
+fn line_for(move: Move) -> Text {
+  match move {
     :pick_up(position) => "{position + 1}"
     :wait => "wait"
     :take_back => "sorry"
-  })
-
-  transcript(seed, lines.map(line => line[..]))
+  }
 }
 
-type Turns = Int where 0 <= it <= 20
+// Returns what the game prints for these moves.
+fn played(seed: u64, moves: [Move]) -> Text {
+  lines = moves.map(line_for)
+  transcript(seed, lines.map(line => line[..]))
+}
 
 test "her message is about all that you said, whenever you leave" (
   seed: u64,
@@ -137,6 +152,23 @@ test "a line that isn't a move costs no turn" with scenarios {
     expect transcript(1, ["7", "2", "hello", "0", "5"]).replace(complaint, "")
       == transcript(1, ["2", "5"])
     expect not transcript(1, ["help", "questions", "x"]).contains("19 turns left")
+  })
+}
+
+test "a refused sorry is only told why, and changes nothing" (seed: u64, positions: [Position; 20])
+    with scenarios {
+  with_game(() => {
+    // This player tries it before every plate, so that only the refusals differ.
+    moves = apologetic_moves(seed, positions, 0)
+    insistent = moves.flat_map(move => if move is :take_back { [move] } else { [:take_back, move] })
+    text = played(seed, insistent)
+    refusals = [
+      "There's nothing to take back. It has to be straight after an answer.\n\n",
+      "She has believed that three times already. This one stands.\n\n",
+    ]
+
+    expect refusals.sum(refusal => text.count(refusal)) == insistent.size - 20
+    expect text.replace(refusals[0], "").replace(refusals[1], "") == played(seed, moves)
   })
 }
 

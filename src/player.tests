@@ -45,6 +45,16 @@ pub type Player {
   ring: List<Text?> = List.filled(15, none),  // none where the player hasn't seen what's there
   gaps: Set<Int> = Set(),
   seen: Set<Text> = Set(),
+  last_answer: Answer? = none,
+}
+
+// What you need to remember of an answer, to know what taking it back should do.
+data Answer {
+  remark: Remark,
+  question: Text,
+  place: Int,
+  fact: Text,
+  was_followed_up: Bool = false,
 }
 
 // Starts from the two questions that she's heard to ask.
@@ -77,11 +87,14 @@ pub fn Player.look(edit self, screen: Screen) {
 // Checks the story of a turn in which the player typed this line. `next` is the screen after it.
 pub fn Player.follow(edit self, screen: Screen, line: Str, next: Screen?) {
   story = screen.story
+  previous = @last_answer.take()
   if line.to_int() is some(number) {
     plate = screen.plates[number - 1]
     if plate.starts_with("(") { check_mouthful(plate, story) } else { @say(plate, story) }
     @ring[@slot(number - 1)] = none
     @gaps.add(@slot(number - 1))
+  } else if line == "sorry" {
+    @take_back(previous else panic("there's nothing to take back"), story)
   } else {
     expect not story.contains("You \"") and not story.contains("[Nora is")
   }
@@ -90,6 +103,11 @@ pub fn Player.follow(edit self, screen: Screen, line: Str, next: Screen?) {
   if next is some(after) and story.ends_with("?\"") {
     expect story.ends_with("{after.questions[0]}\"")
     @open.push(after.questions[0])
+
+    // She goes straight into a follow-up, but says something else before a new topic.
+    if edit @last_answer is some(answer) {
+      answer.was_followed_up = story.ends_with("Nora \"{after.questions[0]}\"")
+    }
   }
 
   @turns_taken += 1
@@ -104,7 +122,20 @@ fn check_mouthful(plate: Str, story: Str) {
 fn Player.say(edit self, plate: Str, story: Str) {
   expect story.starts_with("You {plate}")
   remark = Remark.all.first_where(each => "\"{each.said}.\"" == plate) else panic("no such remark")
-  at = @open.find_last_where(question => answers_by_ear(remark, question)) else {
+  @check_hearing(remark, @open.size, story)
+}
+
+fn Player.take_back(edit self, answer: Answer, story: Str) {
+  expect story.starts_with(`You "Sorry, no. I was answering something else." Nora "Oh`)
+  expect story.contains("[Taken back: {answer.fact}]")
+  if answer.was_followed_up { _ = @open.pop() }
+  @open.insert(answer.place, answer.question)
+  @check_hearing(answer.remark, answer.place, story)
+}
+
+// Checks what she makes of the remark, when only the earliest `among` of her questions count.
+fn Player.check_hearing(edit self, remark: Remark, among: Int, story: Str) {
+  at = @open[..among].find_last_where(question => answers_by_ear(remark, question)) else {
     expect not story.contains("[Nora is")
     return
   }
@@ -116,5 +147,6 @@ fn Player.say(edit self, plate: Str, story: Str) {
     expect story.contains("You must mean: {@open[at]}")
   }
 
-  @open.remove(at)
+  fact = story.cut_text("[Nora is ").1?.cut_text(". ").1?.cut(']').0 else panic("there's no fact")
+  @last_answer = Answer { remark, question: @open.remove(at), place: at, fact }
 }
