@@ -77,10 +77,27 @@ pub spec fn can_take_back(talk: Conversation) -> Bool {
     }
 }
 
+// Returns the open questions as they'd be if you took back your last answer.
+pub spec fn reopened(talk: Conversation) -> [Question] {
+  require can_take_back(talk)
+
+  fact = talk.statements[talk.statements.size - 1].fact
+  kept = if fact.follow_up() is none { talk.open.size } else { talk.open.size - 1 }
+  talk.open[..talk.answered_at] + [fact.question] + talk.open[talk.answered_at..kept]
+}
+
+// Returns the statements with the last one taken back.
+pub spec fn withdrawn(statements: [Statement]) -> [Statement] {
+  said = statements.last() else return []
+  statements[..statements.size - 1] + [Statement { fact: said.fact, is_taken_back: true }]
+}
+
 // Takes back your last answer, and returns the fact that it gave. She drops its follow-up, and its
 // question is open again at `answered_at`.
 pub fn Conversation.take_back(edit self) -> Fact {
   proved require can_take_back(self)
+  claim result == (old @statements).last()?.fact and @statements == withdrawn(old @statements)
+  claim @open == reopened(old self)
 
   edit said = @statements.last() else panic("you have just answered")
   said.is_taken_back = true

@@ -1,7 +1,7 @@
 // The date itself, a turn at a time: you act, she responds, and the belt moves on.
 import random
 import ./belt { Belt, Dish, Position, belt_size, stride }
-import ./conversation { Conversation, can_take_back, is_latest_fit }
+import ./conversation { Conversation, can_take_back, is_latest_fit, reopened, withdrawn }
 import ./questions { Fact, Question, Statement }
 import ./remarks { Remark }
 import ./topics { Topic }
@@ -37,7 +37,7 @@ pub type Evening {
 
 pub fn Evening.new(seed: u64) -> Evening {
   claim result.talk.statements == [] and result.talk.strays == []
-  claim result.turns_left == 20
+  claim result.turns_left == 20 and not result.has_just_answered
   claim never panics
 
   var rng = random.new(seed), agenda = List<Topic>()
@@ -51,17 +51,34 @@ pub fn Evening.new(seed: u64) -> Evening {
 
 pub fn Evening.is_over(self) -> Bool { @turns_left == 0 }
 
+spec fn times_taken_back(talk: Conversation) -> Int {
+  talk.statements.count(said => said.is_taken_back)
+}
+
 // Returns why this move can't be played, or none if it can.
 pub fn Evening.refusal(self, move: Move) -> Refusal? {
+  claim result
+    == if move is not :take_back {
+      none
+    } else if not @has_just_answered {
+      Refusal.no_answer
+    } else if times_taken_back(@talk) >= 3 {
+      Refusal.too_many
+    } else {
+      none
+    }
+
   if move is not :take_back { return none }
   if not @has_just_answered { return :no_answer }
   used = @talk.statements.count(said => said.is_taken_back)
   if used >= take_backs_per_evening { :too_many } else { none }
 }
 
-// Returns the remark that this move would say.
-spec fn spoken(belt: Belt, move: Move) -> Remark? {
-  if move is :pick_up(position) and belt.plates[position] is :remark(remark) {
+// Returns the remark that this move would say, or have her try again.
+spec fn spoken(evening: Evening, move: Move) -> Remark? {
+  if move is :take_back {
+    evening.talk.statements.last()?.fact.answer
+  } else if move is :pick_up(position) and evening.belt.plates[position] is :remark(remark) {
     remark
   } else {
     none
@@ -78,11 +95,24 @@ pub fn Evening.play(edit self, move: Move) -> Turn {
   claim never panics
   claim @turns_left == old @turns_left - 1
 
+  // A sorry first takes back your last answer and reopens its question. After that it's like any
+  // other turn, except that only the questions before that one are tried.
+  spec is_sorry = move is :take_back
+  spec said = spoken(old self, move)
+  spec open = if is_sorry { reopened(old @talk) } else { (old @talk).open }
+  spec tried = if is_sorry { (old @talk).open[..(old @talk).answered_at] } else { (old @talk).open }
+  spec heard = if is_sorry { withdrawn((old @talk).statements) } else { (old @talk).statements }
+  claim result.taken_back == if is_sorry { (old @talk.statements).last()?.fact } else { none }
+  claim @has_just_answered == (result.action is :answered(_, _))
+
   // Each plate that you don't take stays on the belt, and they all move the same distance.
   claim every at in 0..belt_size {
     (move is :pick_up(position) and position == at)
       or @belt.plates[(at + belt_size - stride) % belt_size] == (old @belt.plates)[at]
   }
+
+  // The chef serves nothing unless you take a plate, so a sorry can't change the deal.
+  claim move is :pick_up(_) or @belt.unserved == old @belt.unserved
 
   // The gap is filled with a remark that has never been served, and none goes back to the kitchen.
   claim if move is :pick_up(position) {
@@ -93,36 +123,35 @@ pub fn Evening.play(edit self, move: Move) -> Turn {
   claim every remark in @belt.unserved { (old @belt.unserved).has(remark) }
 
   // What you say answers the latest question that it can. She remembers that, and follows it up.
-  claim every at in 0..(old @talk.open).size {
-    if spoken(old @belt, move) is some(remark) and is_latest_fit(old @talk.open, at, remark) {
+  claim every at in 0..tried.size {
+    if said is some(remark) and is_latest_fit(tried, at, remark) {
       result.action is :answered(fact, is_late)
-        and fact.question == (old @talk.open)[at]
+        and fact.question == open[at]
         and fact.answer == remark
-        and is_late == (at + 1 < (old @talk.open).size)
-        and @talk.statements == old @talk.statements + [Statement { fact }]
+        and @talk.answered_at == at
+        and is_late == (at + 1 < open.size)
+        and @talk.statements == heard + [Statement { fact }]
         and @talk.strays == old @talk.strays
         and (@turns_left == 0 or fact.follow_up() is none or @talk.open.last() == fact.follow_up())
     }
   }
 
   // The other questions keep their order, which decides what your next remark will mean.
-  claim every at in 0..(old @talk.open).size {
-    if spoken(old @belt, move) is some(remark) and is_latest_fit(old @talk.open, at, remark) {
-      @talk.open
-        == with_latest((old @talk.open)[..at] + (old @talk.open)[at + 1..], result.question)
+  claim every at in 0..tried.size {
+    if said is some(remark) and is_latest_fit(tried, at, remark) {
+      @talk.open == with_latest(open[..at] + open[at + 1..], result.question)
     }
   }
 
-  claim result.action is :answered(_, _)
-    or @talk.open == with_latest(old @talk.open, result.question)
+  claim result.action is :answered(_, _) or @talk.open == with_latest(open, result.question)
 
   // She remembers a remark that fits nothing, too.
-  claim if spoken(old @belt, move) is some(remark)
-      and not (old @talk.open).any(question => remark.answers(question.wants())) {
+  claim if said is some(remark) and not tried.any(question => remark.answers(question.wants())) {
     result.action == :blurted(remark) and @talk.strays == old @talk.strays + [remark]
   }
 
-  // If you say nothing, the turn is told as a silence, or as the dish that you took.
+  // If you say nothing, the turn is told as a silence, or as the dish that you took. An answer
+  // that comes of a sorry is always late.
   claim match move {
     :wait => result.action == :waited
     :take_back => result.action is :answered(_, true) | :blurted(_)
@@ -144,17 +173,18 @@ pub fn Evening.play(edit self, move: Move) -> Turn {
   }
 
   // She learns nothing unless you say something that answers a question that she has asked.
-  claim @talk.statements == old @talk.statements
-    or (spoken(old @belt, move) is some(remark)
-      and (old @talk.open).any(question => remark.answers(question.wants())))
+  claim @talk.statements == heard
+    or (said is some(remark) and tried.any(question => remark.answers(question.wants())))
 
   // Nor does she ever put words in your mouth.
   claim @talk.strays == old @talk.strays
-    or (spoken(old @belt, move) is some(remark) and @talk.strays == old @talk.strays + [remark])
+    or (said is some(remark) and @talk.strays == old @talk.strays + [remark])
 
-  // A question that you don't answer stays open.
+  // A question that you don't answer stays open, unless it followed up what you took back.
   claim every question in old @talk.open {
-    @talk.open.has(question) or (result.action is :answered(fact, _) and fact.question == question)
+    @talk.open.has(question)
+      or (result.action is :answered(fact, _) and fact.question == question)
+      or (result.taken_back is some(fact) and fact.follow_up() == question)
   }
 
   @turns_left -= 1

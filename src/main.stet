@@ -32,9 +32,10 @@ fn obey(edit evening: Evening, line: [u8]) -> Bool {
   claim commands.parse.calls.size == 1
   claim before commands.parse(text, belt) { text == line.utf8_lossy() and belt == old evening.belt }
 
-  // A move takes one turn, and is the one that's played. Any other line changes nothing.
+  // A move takes one turn, and is the one that's played. Any other line changes nothing, and nor
+  // does a move that's refused.
   claim before Evening.play(_, move) { last commands.parse returned :play(named) and named == move }
-  claim if last commands.parse returned :play(_) {
+  claim if last commands.parse returned :play(move) and (old evening).refusal(move) is none {
     evening.turns_left == old evening.turns_left - 1
   } else {
     evening == old evening
