@@ -14,6 +14,21 @@ pub type Conversation {
   // She never takes a remark as the answer to a question that it can't answer.
   claim every said in @statements { said.fact.answer.answers(said.fact.question.wants()) }
 
+  // Nothing that she asks or believes rests on an answer that you took back, or never gave.
+  claim every question in @open { is_founded(question, @statements) }
+  claim every at in 0..@statements.size {
+    is_founded(@statements[at].fact.question, @statements[..at])
+  }
+
+// Whether the question opens its topic, or follows up one of these statements that stands.
+pub spec fn is_founded(question: Question, statements: [Statement]) -> Bool {
+  question.earlier == [] or any said in statements {
+    not said.is_taken_back
+      and question.topic == said.fact.question.topic
+      and question.earlier == said.fact.question.earlier + [said.fact.answer]
+  }
+}
+
 pub fn Conversation.new(take agenda: List<Topic>) -> Conversation {
   claim result.open == [] and result.statements == [] and result.strays == []
 
@@ -65,15 +80,20 @@ pub fn Conversation.hear(edit self, remark: Remark, among: Size) -> Fact? {
   fact
 }
 
+// Returns how many of the open questions would be left if she dropped your last answer's follow-up.
+spec fn kept_size(talk: Conversation) -> Int {
+  if talk.statements.last()?.fact.follow_up() is none { talk.open.size } else { talk.open.size - 1 }
+}
+
 // Whether she has responded to your last answer, and nothing has been said since. Its follow-up, if
-// it has one, is then her latest question.
+// it has one, is then her latest question, and no other rests on it.
 pub spec fn can_take_back(talk: Conversation) -> Bool {
   talk.statements.last() is some(said)
     and not said.is_taken_back
-    and if said.fact.follow_up() is some(next) {
-      talk.open.last() == next and talk.answered_at < talk.open.size
-    } else {
-      talk.answered_at <= talk.open.size
+    and (said.fact.follow_up() is none or talk.open.last() == said.fact.follow_up())
+    and talk.answered_at <= kept_size(talk)
+    and every question in talk.open[..kept_size(talk)] {
+      is_founded(question, talk.statements[..talk.statements.size - 1])
     }
 }
 
@@ -82,8 +102,7 @@ pub spec fn reopened(talk: Conversation) -> [Question] {
   require can_take_back(talk)
 
   fact = talk.statements[talk.statements.size - 1].fact
-  kept = if fact.follow_up() is none { talk.open.size } else { talk.open.size - 1 }
-  talk.open[..talk.answered_at] + [fact.question] + talk.open[talk.answered_at..kept]
+  talk.open[..talk.answered_at] + [fact.question] + talk.open[talk.answered_at..kept_size(talk)]
 }
 
 // Returns the statements with the last one taken back.
@@ -108,6 +127,7 @@ pub fn Conversation.take_back(edit self) -> Fact {
 
 // Asks about the fact, and returns the question, unless its topic has run out.
 pub fn Conversation.pursue(edit self, fact: Fact) -> Question? {
+  proved require @statements.has(Statement { fact })
   claim result == fact.follow_up()
   claim @open == if result is some(question) { old @open + [question] } else { old @open }
 

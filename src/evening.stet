@@ -34,6 +34,7 @@ pub type Evening {
   // The chef never runs out: there's a fresh remark for each turn that's left.
   claim @belt.unserved.size >= @turns_left
   claim if @has_just_answered and @turns_left > 0 { can_take_back(@talk) }
+  claim times_taken_back(@talk) <= 3
 
 pub fn Evening.new(seed: u64) -> Evening {
   claim result.talk.statements == [] and result.talk.strays == []
@@ -218,6 +219,7 @@ fn Evening.say(edit self, remark: Remark, among: Size) -> Action {
 // She can't bear a silence, but she won't ask anything while your mouth is full.
 fn Evening.respond(edit self, action: Action) -> Question? {
   proved require not @has_just_answered
+  proved require if action is :answered(fact, _) { @talk.statements.has(Statement { fact }) }
 
   match action {
     :answered(fact, _) => @talk.pursue(fact) else @talk.change_subject()

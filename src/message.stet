@@ -19,6 +19,11 @@ pub fn exchange(statements: [Statement], strays: [Remark]) -> Text {
   claim before Fact.repeated_by_sister(fact) { statements.has(Statement { fact }) }
   claim never uses wording.fill except [Fact.told_to_sister, Fact.repeated_by_sister]
 
+  // She has no feeling about what you took back, and can't tell it without saying that you did.
+  claim before Fact.mood(fact) { statements.has(Statement { fact }) }
+  claim never uses Fact.told_to_sister except [reported]
+  claim before reported(said) { statements.has(said) }
+
   facts = standing(statements)
   decision = verdict(facts, strays.size)
   rule("Later, on the bus")
@@ -80,6 +85,10 @@ fn retold(paragraph: [Statement]) -> Text {
 }
 
 fn reported(said: Statement) -> Text {
+  claim result
+    == said.fact.told_to_sister()
+      + if said.is_taken_back { " No, wait, they took that bit back." } else { "" }
+
   sentence = said.fact.told_to_sister()
   if said.is_taken_back { sentence + " No, wait, they took that bit back." } else { sentence }
 }

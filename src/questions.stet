@@ -56,5 +56,9 @@ pub data Statement { fact: Fact, is_taken_back: Bool = false }
 
 // Returns the facts that you haven't taken back, in the order that you gave them.
 pub fn standing(statements: [Statement]) -> List<Fact> {
-  statements.filter(statement => not statement.is_taken_back).map(statement => statement.fact)
+  claim every fact in result { statements.has(Statement { fact, is_taken_back: false }) }
+  claim every said in statements { said.is_taken_back or result.has(said.fact) }
+  claim result.size == statements.count(said => not said.is_taken_back)
+
+  statements.filter(said => not said.is_taken_back).map(said => said.fact)
 }
