@@ -13,6 +13,7 @@ about you. You have twenty turns to earn a second date.
 |-|-|
 | `1` to `6`, or a plate's words | take that plate, and say it or eat it |
 | `wait`, or just Enter | say nothing, and she'll try another topic |
+| `sorry`, or `s` | take back the answer that you just gave, three times an evening at most |
 | `questions` | list all that's still open, since the screen shows only the latest four |
 | `help` | see the commands |
 | `leave`, or Ctrl-D | end the date early |
@@ -37,10 +38,39 @@ With `--seed 7`, press Enter and then type `only twice`:
           [Nora is puzzled. You have been to prison only twice.]
     Nora  "What did you steal, to end up in prison?"
 
+## Taking an answer back
+If she takes a remark the wrong way, type `sorry` straight after it. That costs a turn, and the belt
+moves on. The question is open again in its old place, and she drops her follow-up, though a new
+topic stays open. Then she tries the same remark against the open questions that she asked before
+that one. It answers the latest that it fits, or else it's a remark that answered nothing. You can
+take the new answer back too, to send the remark further back.
+
+With `--seed 1837`, type `only twice`, which she takes for prison, and then `sorry`:
+
+    You   "Sorry, no. I was answering something else."
+    Nora  "Oh. I did wonder."
+          [Taken back: You have been to prison only twice.]
+          It takes her a moment. You must mean: How many times have you done
+          karaoke?
+    Nora  "Me too, nearly. I held someone's coat."
+          She smiles at her chopsticks.
+          [Nora is charmed. You have done karaoke only twice.]
+    Nora  "Who did you sing your last duet with?"
+
+An answer that you took back earns and costs nothing. She did hear it, though, so her sister gets
+"They have been to prison only twice. No, wait, they took that bit back." If the turn before gave no
+answer, or you've already taken back three, `sorry` is refused, and takes no turn.
+
 ## What's proved
 For every turn of every evening:
 - A remark answers the latest open question that it fits, and she adds that one fact to what she
   knows. The other questions stay open, in the same order.
+- A `sorry` takes back the answer of the turn before and no other, reopens its question in its old
+  place, and closes only its follow-up. The remark is then heard as any other is, but against just
+  the earlier questions. No plate is taken or served.
+- A `sorry` is refused just when the turn before gave no answer, or three have been taken back.
+- Each open question, and each that you've answered, either opens its topic or follows up an answer
+  that still stands.
 - A remark fits the questions of its own kinds. A person also fits "what" and a place "when", and
   nothing else fits. Which kinds each remark is, and which kind each question asks for, are only
   tested.
@@ -52,9 +82,9 @@ For every turn of every evening:
   within reach again in five turns at most.
 - A gap is filled with a remark that hasn't been on the belt that evening. The chef never runs out,
   and working out a turn can't crash. Putting it into words is only tested.
-- Each line that you type is read once, and whole. A move takes one turn, any other line takes
-  none, and there's no other way to spend one. The date goes on for twenty turns unless you leave or
-  the input ends. Which lines are read as which moves is only tested.
+- Each line that you type is read once, and whole. A move takes one turn, a refused `sorry` or any
+  other line changes nothing, and there's no other way to spend a turn. The date goes on for twenty
+  turns unless you leave or the input ends. Which lines are read as which moves is only tested.
 
 For her message:
 - When the date ends, a message is shown that's worded from just the facts and stray remarks that
@@ -63,9 +93,11 @@ For her message:
   words any other fact, or any question. The facts are sorted into one group for each topic. The
   order that they're printed in, the sentences themselves, the stock lines around them and the
   layout are only tested.
-- Her verdict counts all that she heard. It's a second date just when you have 14 points, which
-  takes at least seven answers that she liked. Which answers she likes, and the banner that
-  announces the verdict, are only tested.
+- An answer that you took back is always followed by "No, wait, they took that bit back." No feeling
+  or count of moods comes from it, and Bea doesn't repeat it.
+- Her verdict counts all that she heard and you didn't take back. It's a second date just when you
+  have 14 points, which takes at least seven answers that she liked. Which answers she likes, and
+  the banner that announces the verdict, are only tested.
 
 ## What's only tested
 - Grammar. Each remark's kinds are compared with what its words suggest, and each question's with
@@ -75,9 +107,12 @@ For her message:
   Its other words are the question's, or come from a list of rewordings and linking words. Her
   sister gets the same fact as you saw, but for the pronouns, and repeats it with the same meaning.
 - The printed message. Take away what you conveyed, and only stock lines about her feelings are
-  left. Each topic is in the order that you told it, and ends with her strongest feeling.
+  left. Each topic is in the order that you told it, and ends with her strongest feeling about the
+  answers that stand, if any do.
 - The screen. A simulated player, who sees only what's printed, checks the order of the questions,
   that a number says the words beside it, and that the plates come round as shown.
+- What's said when you take an answer back or are refused, and that her later gestures leave that
+  answer out.
 - The deal. Seeds 0 to 19 bring the plates that were recorded for them.
 - The commands, the banner for each verdict, that the chef serves the scarcest kind, that no topic
   is raised twice, and that a tactful player gets a second date with seeds 0 to 99.
