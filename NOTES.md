@@ -1,7 +1,10 @@
 # Notes
 
 ## Open questions about the spec
-None.
+- What should fill the gaps at the end of a very long date? The usual remarks can fill 55, and a date
+  of 60 turns can leave 60. The `--turns` ticket doesn't say. To keep rules 5 and 8, there are five
+  new remarks, the chef's specials, which he serves only when he has no other. Their wording is the
+  programmer's, at the end of the table in src/remarks.stet.
 
 ## Rules that must always hold
 1. What I say is taken as the answer to the latest open question that it can grammatically answer,
@@ -16,6 +19,8 @@ None.
 8. A seed deals the same belt as it always has: with the same plates taken, the same plates come.
 9. Once I take an answer back, she never goes on as if it were true. No open question or standing
    fact rests on it, it earns and costs nothing, and her message gives it only as taken back.
+10. With the same seed and the same moves, dates of different lengths bring the same questions and
+    plates, until the shorter one ends. She asks nothing after its last turn.
 
 ## Other rules
 - When you answer a question, you convey what it takes for granted. "A crowbar" after "What did you
@@ -32,9 +37,9 @@ None.
 - A `sorry` that doesn't follow an answer is refused for that, even if you've used all three. Lines
   that take no turn don't come between an answer and its `sorry`.
 - There are three dishes. One that you eat is replaced by a remark, and isn't in her message.
-- The chef serves the kind of remark that the belt is shortest of. He doesn't count a person as an
-  object, or a place as a time. An animal counts as a person and an object, and an event as a time
-  and a place.
+- The chef serves the kind of remark that the belt is shortest of, among those that he has left. He
+  doesn't count a person as an object, or a place as a time. An animal counts as a person and an
+  object, and an event as a time and a place. His specials wait until you take a 56th plate.
 - Her message calls you "they". It has a paragraph for each topic, in the order that you first spoke
   of them, even in an answer that you took back. Such an answer is told where you said it, followed
   at once by "No, wait, they took that bit back."
@@ -43,7 +48,13 @@ None.
 - Her sister repeats the standing fact that Nora felt most strongly about, or the latest of those.
   If none stands, she asks about the list.
 - An answer that charms or impresses her is worth 2 points, one that puzzles her 0, one that alarms
-  her -3, and a remark that fits nothing -1. A second date takes 14, even if you leave early.
+  her -3, and a remark that fits nothing -1. A second date takes 14, however long the date is,
+  and even if you leave early.
+- The clock starts at 7:30 and moves five minutes a turn. The wording of a silence goes by the turns
+  that are left, so it can differ between dates of different lengths.
+- The last line gives the seed, and `--turns` too unless the date had 20 turns.
+- A `--turns` that's missing its number, or isn't a whole number from 10 to 60, is refused on standard
+  error with exit code 2, before anything is printed.
 - A plate is named by all of its words, in any case, with or without spaces, punctuation or symbols
   of any script. `w`, `s`, `q`, `h`, `?`, `quit` and `exit` work too, and `q` is for the questions.
 - A line has no limit on its length, and is held in memory until it ends.
