@@ -1,6 +1,6 @@
 // The conveyor belt, and the chef who fills its gaps.
 import random { Rng }
-import ./remarks { Remark }
+import ./remarks { Remark, usual_remarks }
 
 pub const belt_size = 15
 pub const reach = 6   // how many plates you can reach
@@ -25,12 +25,12 @@ pub type Belt { pub readonly plates: List<Plate>, pub readonly unserved: List<Re
 
 pub fn Belt.new(edit rng: Rng) -> Belt {
   claim never panics
-  claim result.unserved.size >= Remark.all.size - belt_size
+  claim result.unserved.size == Remark.all.size - (belt_size - Dish.all.size)
   claim never uses Remark.answers
 
   var unserved = List<Remark>(), plates = Dish.all.map(dish => Plate.dish(dish))
   unserved.extend(Remark.all)
-  rng.shuffle(edit unserved)
+  rng.shuffle(edit unserved[..usual_remarks])
   proof permutation_distinct(unserved, Remark.all, remark => remark)
   while plates.size < belt_size { plates.push(:remark(serve(edit unserved, plates))) }
 
@@ -65,14 +65,15 @@ pub fn Belt.pick_up(edit self, position: Position) -> Plate {
 }
 
 // Removes and returns the first remark of whichever kind the belt is shortest of, so that she
-// seldom asks a question that no plate can answer.
+// seldom asks a question that no plate can answer. A special waits until there's nothing else.
 fn serve(edit unserved: List<Remark>, plates: [Plate]) -> Remark {
   proved require not unserved.is_empty() and unserved.all_distinct(remark => remark)
   claim (old unserved).has(result) and not unserved.has(result)
   claim every remark in unserved { (old unserved).has(remark) }
   claim unserved.size == (old unserved).size - 1 and unserved.all_distinct(remark => remark)
 
-  at = unserved.find_min_by(remark => supply(remark, plates)) else panic("there's a remark")
+  at = unserved.find_min_by(remark => (remark.is_special(), supply(remark, plates)))
+    else panic("there's a remark")
   unserved.remove(at)
 }
 

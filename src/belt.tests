@@ -29,7 +29,7 @@ test "in five turns every plate comes within reach twice, and is back where it b
   expect start.plates.all(plate => seen.count(other => other == plate) == 2)
 }
 
-test "a gap is filled with a remark that hasn't been seen" (seed: u64, positions: [Position; 30]) {
+test "a gap is filled with a remark that hasn't been seen" (seed: u64, positions: [Position; 60]) {
   var belt = new_belt(seed)
   var seen = Set.of(belt.plates)
   for position in positions {
@@ -47,16 +47,28 @@ test "the chef replaces the only remark of a kind" (seed: u64, position: Positio
   expect belt.has_every_kind()
 }
 
-test "the chef serves a kind that the belt is shortest of" (seed: u64, positions: [Position; 20]) {
+test "the chef serves a kind that the belt is shortest of" (seed: u64, positions: [Position; 60]) {
   var belt = new_belt(seed)
   for position in positions {
     others = belt.plates[..position] + belt.plates[position + 1..]
-    in_stock = Kind.all.filter(kind => belt.unserved.any(remark => remark.is_of(kind)))
+    usual = belt.unserved.filter(remark => not remark.is_special())
+    on_offer = if usual.is_empty() { belt.unserved } else { usual }
+    in_stock = Kind.all.filter(kind => on_offer.any(remark => remark.is_of(kind)))
     _ = belt.pick_up(position)
 
     :remark(fresh) = belt.plates[position] else panic("a gap gets a remark")
     expect fresh.kinds.map(kind => plates_of(kind, others)).min()
       == in_stock.map(kind => plates_of(kind, others)).min()
+    belt.advance()
+  }
+}
+
+test "the specials wait until you take a 56th plate" (seed: u64, positions: [Position; 60]) {
+  var belt = new_belt(seed)
+  expect not belt.plates.any(plate => plate is :remark(remark) and remark.is_special())
+  for taken, position in positions {
+    _ = belt.pick_up(position)
+    expect belt.plates[position] is :remark(fresh) and fresh.is_special() == (taken >= 55)
     belt.advance()
   }
 }

@@ -91,7 +91,19 @@ pub table Remark | kinds: [Kind]     | tone: Tone | said: Str {
   police_came    | [:duration]       | :shady     | "Until the police came"
   screaming      | [:duration]       | :shady     | "Until the screaming stopped"
   coast_clear    | [:duration]       | :shady     | "Until the coast was clear"
+
+  once_or_twice  | [:times]          | :homely    | "Once or twice"
+  moon_landing   | [:time]           | :grand     | "During the moon landing"
+  ransom_note    | [:thing]          | :shady     | "A ransom note"
+  evidence       | [:reason]         | :shady     | "To destroy the evidence"
+  toast          | [:duration]       | :homely    | "Until the toast popped up"
 }
+
+// A seed shuffles this many from the top of the table, so changing it would change every deal.
+pub const usual_remarks = 67
+
+// The rest are the chef's specials, which he keeps back for the end of a very long date.
+pub fn Remark.is_special(self) -> Bool { Int(self) >= usual_remarks }
 
 pub fn Remark.is_of(self, kind: Kind) -> Bool { @kinds.has(kind) }
 
