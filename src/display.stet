@@ -1,6 +1,6 @@
 // Shows what the player needs to choose a move.
 import ./belt { Plate, reach, stride }
-import ./evening { Evening, turns_per_evening }
+import ./evening { Evening }
 import ./layout { labeled, paragraph, rule }
 import ./questions { Question }
 
@@ -26,7 +26,7 @@ pub fn help() -> Text {
 }
 
 pub fn counter(evening: Evening) -> Text {
-  minute = starting_minute + (turns_per_evening - evening.turns_left) * minutes_per_turn
+  minute = starting_minute + (evening.length - evening.turns_left) * minutes_per_turn
   clock = "{minute / 60}:{(minute % 60).zero_pad(2)}"
   open = evening.talk.open
   hidden = open.size - questions_shown

@@ -6,7 +6,10 @@ import ./questions { Fact, Question, Statement }
 import ./remarks { Remark }
 import ./topics { Topic }
 
-pub const turns_per_evening = 20
+// How many turns a date lasts.
+pub type Length = Int where 10 <= it <= 60
+
+pub const usual_length = 20
 
 // She's nervous, and asks this many before you can get a word in.
 const opening_questions = 2
@@ -28,7 +31,8 @@ pub data Turn { taken_back: Fact?, action: Action, question: Question? }
 pub type Evening {
   pub readonly belt: Belt,
   pub readonly talk: Conversation,
-  pub readonly turns_left: Size = turns_per_evening,
+  pub readonly length: Length,
+  pub readonly turns_left: Size,
   pub readonly has_just_answered: Bool = false,
 }
   // The chef never runs out: there's a fresh remark for each turn that's left.
@@ -36,9 +40,9 @@ pub type Evening {
   claim if @has_just_answered and @turns_left > 0 { can_take_back(@talk) }
   claim times_taken_back(@talk) <= 3
 
-pub fn Evening.new(seed: u64) -> Evening {
+pub fn Evening.new(seed: u64, length: Length = usual_length) -> Evening {
   claim result.talk.statements == [] and result.talk.strays == []
-  claim result.turns_left == 20 and not result.has_just_answered
+  claim result.length == length and result.turns_left == length and not result.has_just_answered
   claim never panics
 
   var rng = random.new(seed), agenda = List<Topic>()
@@ -47,7 +51,7 @@ pub fn Evening.new(seed: u64) -> Evening {
 
   var talk = Conversation(agenda)
   for _ in 0..opening_questions { _ = talk.change_subject() }
-  Evening { belt: Belt(edit rng), talk }
+  Evening { belt: Belt(edit rng), talk, length, turns_left: length }
 }
 
 pub fn Evening.is_over(self) -> Bool { @turns_left == 0 }
@@ -94,7 +98,7 @@ spec fn with_latest(open: [Question], asked: Question?) -> [Question] {
 pub fn Evening.play(edit self, move: Move) -> Turn {
   require not @is_over() and @refusal(move) is none
   claim never panics
-  claim @turns_left == old @turns_left - 1
+  claim @turns_left == old @turns_left - 1 and @length == old @length
 
   // A sorry first takes back your last answer and reopens its question. After that it's like any
   // other turn, except that only the questions before that one are tried.

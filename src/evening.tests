@@ -86,13 +86,13 @@ fn check_against_model(seed: u64, moves: [Move]) {
   expect evening.is_over()
 }
 
-test "a whole evening agrees with a plain model" (seed: u64, moves: [Move; turns_per_evening]) {
+test "a whole evening agrees with a plain model" (seed: u64, moves: [Move; usual_length]) {
   check_against_model(seed, playable(seed, moves))
 }
 
 test "an evening full of apologies agrees with the model" (
   seed: u64,
-  positions: [Position; turns_per_evening],
+  positions: [Position; usual_length],
   from_turn: Turns,
 ) {
   check_against_model(seed, apologetic_moves(seed, positions, from_turn))
@@ -104,7 +104,7 @@ fn rests_on(question: Question, fact: Fact) -> Bool {
 
 test "she never goes on as if an answer that you took back were true" (
   seed: u64,
-  positions: [Position; turns_per_evening],
+  positions: [Position; usual_length],
   from_turn: Turns,
 ) {
   var evening = Evening(seed), withdrawn = List<Fact>()
@@ -117,7 +117,7 @@ test "she never goes on as if an answer that you took back were true" (
   }
 }
 
-test "she asks only about what you really said" (seed: u64, moves: [Move; turns_per_evening]) {
+test "she asks only about what you really said" (seed: u64, moves: [Move; usual_length]) {
   var evening = Evening(seed)
   for move in playable(seed, moves) {
     question = evening.play(move).question else continue
@@ -163,7 +163,7 @@ fn names(plates: [Plate]) -> Text {
 fn dealt(seed: u64) -> List<Text> {
   var evening = Evening(seed), fresh = List<Plate>()
   opening = names(evening.belt.plates)
-  for turn in 0..turns_per_evening {
+  for turn in 0..usual_length {
     position = turn % reach
     _ = evening.play(:pick_up(position))
     fresh.push(evening.belt.plates[(position + 12) % 15])

@@ -3,16 +3,17 @@ import cli
 import io
 import ./commands
 import ./display
-import ./evening { Evening }
+import ./evening { Evening, Length, usual_length }
 import ./message
 import ./narration
 
 // A first date, where the things that you might say go round with the sushi.
 data Options {
-  seed: u64?,  // play the evening with this number again
+  seed: u64?,                    // play the evening with this number again
+  turns: Length = usual_length,  // how many turns the date lasts
 }
 
-Options is cli.Cli { seed as "--seed N" }
+Options is cli.Cli { seed as "--seed N", turns as "--turns N" }
 
 // Seeds that the game picks are short enough to type.
 const random_seeds = 1_000_000
@@ -108,9 +109,10 @@ fn go_on_date(edit evening: Evening) {
 fn main() -> u8 {
   options = cli.read<Options>("small-talk") catch e { return cli.report(e) }
   seed = options.seed else u64(Random.below(random_seeds))
-  var evening = Evening(seed)
+  var evening = Evening(seed, options.turns)
   go_on_date(edit evening) catch e { return io.report(2, "small-talk: {e}") }
 
-  Console.print("To have this evening again, use --seed {seed}.")
+  turns_option = if options.turns == usual_length { "" } else { " --turns {options.turns}" }
+  Console.print("To have this evening again, use --seed {seed}{turns_option}.")
   0
 }

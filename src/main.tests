@@ -10,8 +10,10 @@ import ./player { Player, screens }
 fn with_game(scene: fn()) { scenarios.run(main, autostart: false, scene) }
 
 // Returns what the game prints for these lines.
-fn transcript(seed: u64, lines: [Str]) -> Text {
-  outcome = run_command("--seed {seed}", input: lines.map(line => "{line}\n").join(""))
+fn transcript(seed: u64, lines: [Str]) -> Text { transcript_with("--seed {seed}", lines) }
+
+fn transcript_with(options: Str, lines: [Str]) -> Text {
+  outcome = run_command(options, input: lines.map(line => "{line}\n").join(""))
   expect outcome.exit_code == 0 and outcome.stderr == ""
   outcome.stdout
 }
@@ -436,6 +438,49 @@ test "a bad option is refused" with scenarios {
     expect run_command("--seed soon").exit_code == 2
     expect run_command("--help").stdout.contains("--seed N")
   })
+}
+
+test "a date lasts as long as you ask, and the clock starts at 7:30" with scenarios {
+  with_game(() => {
+    (length, last_clock) = each((10, "8:15"), (19, "9:00"), (21, "9:10"), (60, "12:25"))
+    text = transcript_with("--seed 7 --turns {length}", List.filled(70, "4"))
+    shown = screens(text)
+    expect shown.size == length and text.count("The belt stops.") == 1
+    expect shown[0].heading == "7:30, {length} turns left"
+    expect shown[length - 1].heading == "{last_clock}, 1 turn left"
+    expect text.ends_with("\nTo have this evening again, use --seed 7 --turns {length}.\n")
+  })
+}
+
+test "--turns can come before or after --seed, or without it" with scenarios {
+  with_game(() => {
+    first = transcript_with("--turns 30", ["1", "4"])
+    again = first.cut_text("again, use ").1?.trim().trim_suffix(".") else panic("no last line")
+    seed = again.strip_suffix(" --turns 30") else panic("no length")
+    expect transcript_with(again, ["1", "4"]) == first
+    expect transcript_with("--turns 30 {seed}", ["1", "4"]) == first
+  })
+}
+
+test "--turns 20 is the same as leaving it out" (seed: u64, keys: [Key; 22]) with scenarios {
+  with_game(() => {
+    lines = keys.map(key => key.line)
+    expect transcript_with("--seed {seed} --turns 20", lines) == transcript(seed, lines)
+  })
+}
+
+test "any other length, or a missing one, is refused before the date begins" with scenarios {
+  with_game(() => {
+    length = each("9", "61", "ten", "0", "-20", "20.5", "1e1", "9".repeat(30), "")
+    options = each("--seed 7 --turns {length}", "--turns {length} --seed 7", "--turns={length}")
+    outcome = run_command(options, input: "1\n")
+    expect outcome.exit_code == 2 and outcome.stdout == ""
+    expect outcome.stderr.contains("--turns")
+  })
+}
+
+test "--help lists --turns" with scenarios {
+  with_game(() => { expect run_command("--help").stdout.contains("--turns N") })
 }
 
 test "a reader that goes away ends the game with 141" with scenarios {

@@ -1,4 +1,4 @@
-import ./evening { Evening, Move, turns_per_evening }
+import ./evening { Evening, Move, usual_length }
 import ./helpers { Conveyed, all_facts, first_fact, heard, playable, stated, taken_back, unwrapped }
 import ./questions { Question }
 import ./remarks { Tone }
@@ -146,7 +146,7 @@ fn check_only_conveyed(statements: [Statement], strays: [Remark]) {
 
 test "take away what you conveyed, and only her feelings are left" (
   seed: u64,
-  moves: [Move; turns_per_evening],
+  moves: [Move; usual_length],
 ) {
   var evening = Evening(seed), conveyed = Conveyed {}
   for move in playable(seed, moves) { conveyed.add(evening.play(move)) }
@@ -163,7 +163,7 @@ fn strongest_mood(facts: [Fact]) -> Mood? {
 
 test "each topic is printed in the order that you told it, with her strongest feeling about it" (
   seed: u64,
-  moves: [Move; turns_per_evening],
+  moves: [Move; usual_length],
 ) {
   var evening = Evening(seed)
   for move in playable(seed, moves) { _ = evening.play(move) }
