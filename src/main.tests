@@ -214,7 +214,9 @@ test "the turn that README.md shows" with scenarios {
             [Nora is puzzled. You have been to prison only twice.]
       Nora  "What did you steal, to end up in prison?"
       """
-    expect transcript(7, ["", "only twice"]).contains("\n\n{turn}\n\n== 7:40, 18 turns left ==")
+    text = transcript_with(each("--seed 7", "--seed 7 --turns 20"), ["", "only twice"])
+    expect text.contains("\n\n{turn}\n\n== 7:40, 18 turns left ==")
+    expect text.ends_with("\nTo have this evening again, use --seed 7.\n")
   })
 }
 
@@ -450,6 +452,49 @@ test "a date lasts as long as you ask, and the clock starts at 7:30" with scenar
     expect shown[length - 1].heading == "{last_clock}, 1 turn left"
     expect text.ends_with("\nTo have this evening again, use --seed 7 --turns {length}.\n")
   })
+}
+
+// Checks all that's printed from this clock time on, apart from the open questions and the belts.
+fn check_date(options: Str, typed: Str, clock: Str, expected: [u8]) {
+  with_game(() => {
+    parts = transcript_with(options, typed.words().list()).split_text("\n\n").list()
+    start = parts.find_where(part => part.starts_with("== {clock},")) else panic("it ended early")
+    text = parts[start..]
+      .filter(part => not part.starts_with("Last chance:"))
+      .map(part => part.cut_text("\nStill open").0)
+      .join("\n\n")
+    expect_lines(text.lines().map(line => "{line}"), expected)
+  })
+}
+
+const quick_bite_evening: [u8] = embed "golden/turns/quick_bite.txt"
+
+test "ten turns are enough for a second date" with scenarios {
+  typed = "2 1 4 1 wait wait 4 1 1 2"
+  check_date("--seed 42 --turns 10", typed, "7:30", quick_bite_evening)
+}
+
+const short_sorry_evening: [u8] = embed "golden/turns/short_sorry.txt"
+
+test "sorry on the last turn of a short date, and she asks nothing more" with scenarios {
+  typed = "1 wait wait wait 6 6 1 3 1 sorry"
+  check_date("--turns 10 --seed 303", typed, "7:30", short_sorry_evening)
+}
+
+const thirty_evening: [u8] = embed "golden/turns/thirty.txt"
+
+test "a longer date goes on past 9:05, and still has only three sorries" with scenarios {
+  typed = "2 wait 4 sorry 5 6 5 5 3 3 sorry 1 5 3 3 3 3 2 2 3 sorry 6 6 6 3 sorry 3 1 3 2 4"
+  check_date("--seed 500 --turns 30", typed, "9:05", thirty_evening)
+}
+
+const closing_evening: [u8] = embed "golden/turns/closing.txt"
+
+test "the longest date goes on until closing" with scenarios {
+  typed = "wait 3 6 2 6 wait wait 4 2 3 5 3 5 2 wait 5 wait 6 4 6 2 wait wait 4 1 2 wait wait 2 "
+    + "2 5 wait 4 5 3 wait wait 4 6 2 6 wait wait 6 3 2 wait wait wait wait wait wait wait "
+    + "wait wait wait wait wait wait wait"
+  check_date("--seed 906 --turns 60", typed, "11:15", closing_evening)
 }
 
 test "--turns can come before or after --seed, or without it" with scenarios {
