@@ -1,5 +1,5 @@
 import ./belt { Plate, reach }
-import ./helpers { Turns, answers_by_ear, apologetic_moves, expect_lines, playable }
+import ./helpers { Turns, answers_by_ear, apologetic_moves, expect_lines, greedy_moves, playable }
 
 // A second account of the rules, from the words of the spec. It tells what a remark can answer from
 // the words of the question, and sees the belt as a ring that stays put while you move along it.
@@ -54,7 +54,7 @@ fn Model.sorry(edit self, reopened: Int) {
 }
 
 fn check_against_model(seed: u64, moves: [Move]) {
-  var evening = Evening(seed)
+  var evening = Evening(seed, Length(moves.size))
   var model = Model { ring: evening.belt.plates, asked: evening.talk.open }
   var seen = Set.of(model.ring)
   for move in moves {
@@ -96,6 +96,39 @@ test "an evening full of apologies agrees with the model" (
   from_turn: Turns,
 ) {
   check_against_model(seed, apologetic_moves(seed, positions, from_turn))
+}
+
+test "a date of any length agrees with the model" (seed: u64, length: Length, moves: [Move; 60]) {
+  check_against_model(seed, playable(seed, moves[..length], length))
+}
+
+test "the longest date agrees with the model, even if you take a plate every turn" (
+  seed: u64,
+  positions: [Position; 60],
+) {
+  check_against_model(seed, greedy_moves(positions))
+}
+
+fn check_same_until_it_ends(seed: u64, length: Length, moves: [Move]) {
+  var shorter = Evening(seed, length), longest = Evening(seed, 60)
+  for move in moves[..length] {
+    expect shorter.belt.plates == longest.belt.plates and shorter.talk == longest.talk
+    turn = shorter.play(move)
+    other = longest.play(move)
+    expect turn == if shorter.is_over() { Turn { ..other, question: none } } else { other }
+  }
+
+  expect shorter.is_over()
+}
+
+test "dates of different lengths bring the same questions and plates" (
+  seed: u64,
+  length: Length,
+  moves: [Move; 60],
+  positions: [Position; 60],
+) {
+  check_same_until_it_ends(seed, length, playable(seed, moves, 60))
+  check_same_until_it_ends(seed, length, greedy_moves(positions))
 }
 
 fn rests_on(question: Question, fact: Fact) -> Bool {

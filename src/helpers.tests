@@ -1,7 +1,7 @@
 // What the tests of several modules share.
 import ./belt { Position, reach }
 import ./description { warmth }
-import ./evening { Evening, Move, Turn }
+import ./evening { Evening, Length, Move, Turn, usual_length }
 import ./questions { Fact, Question, Statement }
 import ./remarks { Kind, Remark }
 import ./topics { Topic }
@@ -105,8 +105,8 @@ pub fn tactful_moves(seed: u64) -> List<Move> {
 
 // Returns the moves with a plate taken in place of each `sorry` that would be refused, so that
 // every one of them takes a turn.
-pub fn playable(seed: u64, moves: [Move]) -> List<Move> {
-  var evening = Evening(seed), allowed = List<Move>()
+pub fn playable(seed: u64, moves: [Move], length: Length = usual_length) -> List<Move> {
+  var evening = Evening(seed, length), allowed = List<Move>()
   for turn, wanted in moves {
     move: Move = if evening.refusal(wanted) is none { wanted } else { :pick_up(turn % reach) }
     _ = evening.play(move)
@@ -130,6 +130,11 @@ pub fn apologetic_moves(seed: u64, positions: [Position], from_turn: Turns) -> L
   }
 
   moves
+}
+
+// Returns the moves of a player who takes a plate every turn, which is the most work for the chef.
+pub fn greedy_moves(positions: [Position]) -> List<Move> {
+  positions.map(position => Move.pick_up(position))
 }
 
 // What you conveyed, going by the turns and not by what she remembers.

@@ -3,7 +3,7 @@ import server/scenarios { becomes_true, run_command, start_command }
 import ./belt { Position }
 import ./evening { Move }
 import ./helpers {
-  Conveyed, Turns, apologetic_moves, expect_lines, playable, tactful_moves, unwrapped,
+  Conveyed, Turns, apologetic_moves, expect_lines, greedy_moves, playable, tactful_moves, unwrapped,
 }
 import ./player { Player, screens }
 
@@ -39,14 +39,14 @@ test "any evening prints whole lines that fit the screen, and ends after twenty 
   })
 }
 
-// Each of the lines has to take a turn.
+// Each of the lines has to take a turn, and the date has a turn for each.
 fn check_as_player(seed: u64, lines: [Str]) {
   with_game(() => {
-    text = transcript(seed, lines)
+    text = transcript_with("--seed {seed} --turns {lines.size}", lines)
     shown = screens(text)
-    expect shown.size == 20 and text.lines().all(line => line.size <= 78)
+    expect shown.size == lines.size and text.lines().all(line => line.size <= 78)
 
-    var you = Player(text)
+    var you = Player(text, lines.size)
     for turn, screen in shown {
       you.look(screen)
       you.follow(screen, lines[turn], shown.get(turn + 1))
@@ -62,6 +62,18 @@ test "a player who sees only the screen finds that it keeps the rules" (seed: u6
 test "so does one who keeps saying sorry" (seed: u64, positions: [Position; 20], from_turn: Turns)
     with scenarios {
   lines = apologetic_moves(seed, positions, from_turn).map(line_for)
+  check_as_player(seed, lines.map(line => line[..]))
+}
+
+test "so does one who stays for any length of time" (seed: u64, length: Length, moves: [Move; 60])
+    with scenarios {
+  lines = playable(seed, moves[..length], length).map(line_for)
+  check_as_player(seed, lines.map(line => line[..]))
+}
+
+test "so does one who takes a plate every turn until closing" (seed: u64, positions: [Position; 60])
+    with scenarios {
+  lines = greedy_moves(positions).map(line_for)
   check_as_player(seed, lines.map(line => line[..]))
 }
 

@@ -1,5 +1,8 @@
+import ./belt { Position }
 import ./evening { Evening, Move, usual_length }
-import ./helpers { Conveyed, all_facts, first_fact, heard, playable, stated, taken_back, unwrapped }
+import ./helpers {
+  Conveyed, all_facts, first_fact, greedy_moves, heard, playable, stated, taken_back, unwrapped,
+}
 import ./questions { Question }
 import ./remarks { Tone }
 import ./topics { Topic }
@@ -150,6 +153,13 @@ test "take away what you conveyed, and only her feelings are left" (
 ) {
   var evening = Evening(seed), conveyed = Conveyed {}
   for move in playable(seed, moves) { conveyed.add(evening.play(move)) }
+
+  check_only_conveyed(conveyed.statements, conveyed.strays)
+}
+
+test "that goes for the longest date too" (seed: u64, positions: [Position; 60]) {
+  var evening = Evening(seed, 60), conveyed = Conveyed {}
+  for move in greedy_moves(positions) { conveyed.add(evening.play(move)) }
 
   check_only_conveyed(conveyed.statements, conveyed.strays)
 }

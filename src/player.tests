@@ -40,6 +40,7 @@ fn read_screen(text: Str) -> Screen {
 }
 
 pub type Player {
+  length: Int,
   turns_taken: Int = 0,
   open: List<Text> = [],                      // earliest first
   ring: List<Text?> = List.filled(15, none),  // none where the player hasn't seen what's there
@@ -58,16 +59,17 @@ data Answer {
 }
 
 // Starts from the two questions that she's heard to ask.
-pub fn Player.new(transcript: Str) -> Player {
+pub fn Player.new(transcript: Str, length: Int) -> Player {
   [_, first, _, second, ..] = unwrapped(transcript).split('"').list() else panic("she's silent")
-  Player { open: [first, second.trim_prefix("No, sorry, that's too much. ")] }
+  Player { length, open: [first, second.trim_prefix("No, sorry, that's too much. ")] }
 }
 
 fn Player.slot(self, position: Int) -> Int { (3 * @turns_taken + position) % 15 }
 
 // Checks that the screen shows what the evening so far should have left.
 pub fn Player.look(edit self, screen: Screen) {
-  expect screen.heading.contains(", {20 - @turns_taken} turn")
+  clock = "{7 + (6 + @turns_taken) / 12}:{((6 + @turns_taken) % 12 * 5).zero_pad(2)}"
+  expect screen.heading.starts_with("{clock}, {@length - @turns_taken} turn")
   expect screen.questions == @open.last_items(4).reversed()
   expect screen.hidden == max(@open.size - 4, 0)
 

@@ -11,6 +11,11 @@ yes 4 | "$PROGRAM" --seed 1 > out
 expect_text out '9:05, 1 turn left'
 expect_text out 'use --seed 1.'
 
+# The chef can fill a gap on every turn of the longest date.
+yes 4 | "$PROGRAM" --seed 1 --turns 60 > out
+expect_text out '12:25, 1 turn left'
+expect_text out 'use --seed 1 --turns 60.'
+
 # Neither a 50 MB line nor bytes that aren't text cost a turn.
 { head -c 50000000 /dev/zero | tr '\0' x; printf '\n\377\376\n1\n'; } | "$PROGRAM" --seed 1 > out
 test "$(grep -c "isn't within reach" out)" = 2
