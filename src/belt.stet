@@ -58,6 +58,12 @@ pub fn Belt.pick_up(edit self, position: Position) -> Plate {
   claim @plates[position] is :remark(fresh) and (old @unserved).has(fresh)
   claim every remark in @unserved { (old @unserved).has(remark) }
   claim @unserved.size == (old @unserved).size - 1
+
+  // A special can't change the deal, since it waits until there's nothing else.
+  claim if @plates[position] is :remark(fresh) and fresh.is_special() {
+    every remark in old @unserved { remark.is_special() }
+  }
+
   claim never uses Remark.answers
 
   fresh = serve(edit @unserved, @plates[..position] + @plates[position + 1..])

@@ -231,3 +231,29 @@ fn Evening.respond(edit self, action: Action) -> Question? {
     :ate(_) => none
   }
 }
+
+// Dates of different lengths begin alike.
+pub proof fn starts_in_step(seed: u64, one: Length, other: Length) {
+  claim is_in_step(Evening(seed, one), Evening(seed, other))
+}
+
+// The same move keeps them alike, except that she asks nothing once the shorter one is over. This
+// is only here to be proved, since a claim can't play a turn.
+pub fn stays_in_step(edit shorter: Evening, edit longer: Evening, move: Move) -> Bool {
+  require is_in_step(shorter, longer) and 0 < shorter.turns_left <= longer.turns_left
+  claim result
+
+  if shorter.refusal(move) != longer.refusal(move) { return false }
+  if shorter.refusal(move) is not none { return true }
+
+  turn = shorter.play(move)
+  other = longer.play(move)
+  if shorter.is_over() { return turn == Turn { ..other, question: none } }
+  turn == other and is_in_step(shorter, longer)
+}
+
+fn is_in_step(one: Evening, other: Evening) -> Bool {
+  one.belt == other.belt
+    and one.talk == other.talk
+    and one.has_just_answered == other.has_just_answered
+}
