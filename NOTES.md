@@ -30,6 +30,7 @@
 - A topic has four questions. She reacts to the fourth answer, and then changes the subject.
 - She opens with two questions. She raises a new topic after a silence or a remark that fits
   nothing, until all fourteen are used, and asks nothing after the last turn.
+- If you answer all 56 questions, the date still goes on to its last turn, with none listed as open.
 - A remark that fits nothing is used up. It never answers a later question, and her message quotes
   it word for word.
 - When you take an answer back, she's relieved if it had alarmed her, says that she did wonder if it
@@ -54,7 +55,7 @@
   that are left, so it can differ between dates of different lengths.
 - The last line gives the seed, and `--turns` too unless the date had 20 turns.
 - A `--turns` that's missing its number, or isn't a whole number from 10 to 60, is refused on standard
-  error with exit code 2, before anything is printed.
+  error with exit code 2, before anything is printed. If it's given twice, the last one counts.
 - A plate is named by all of its words, in any case, with or without spaces, punctuation or symbols
   of any script. `w`, `s`, `q`, `h`, `?`, `quit` and `exit` work too, and `q` is for the questions.
 - A line has no limit on its length, and is held in memory until it ends.

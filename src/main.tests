@@ -509,6 +509,21 @@ test "the longest date goes on until closing" with scenarios {
   check_date("--seed 906 --turns 60", typed, "11:15", closing_evening)
 }
 
+test "you can answer all 56 questions, and the date goes on with none open" with scenarios {
+  with_game(() => {
+    keys = "2w3261511512143163612662614245326143222154521354213256632" + "1w2"
+    text = transcript_with(
+      "--seed 0 --turns 60",
+      keys.bytes.map(key => "{Char(key)}").map(key => key[..]),
+    )
+    shown = screens(text)
+    expect text.count("[Nora is") == 56 and shown.size == 60
+    expect shown[57..].all(screen => screen.questions == [] and screen.hidden == 0)
+    expect unwrapped(text)
+      .contains(`in answer to nothing: "Five times, under various names." I keep`)
+  })
+}
+
 test "--turns can come before or after --seed, or without it" with scenarios {
   with_game(() => {
     first = transcript_with("--turns 30", ["1", "4"])
