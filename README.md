@@ -3,11 +3,12 @@
 A first date at a conveyor belt restaurant, played in the terminal a line at a time. The things that
 you might say go round with the sushi. Nora takes each one as the answer to the latest open question
 that it can grammatically answer, remembers it, and asks more. Afterward she tells her sister all
-about you. You have twenty turns to earn a second date.
+about you. You have twenty turns to earn a second date, unless you ask for more or fewer.
 
     stet build
     tmp/main             # a new evening
     tmp/main --seed 7    # the same evening every time
+    tmp/main --turns 10  # a quick bite
 
 | Type | To |
 |-|-|
@@ -61,8 +62,21 @@ An answer that you took back earns and costs nothing. She did hear it, though, s
 "They have been to prison only twice. No, wait, they took that bit back." If the turn before gave no
 answer, or you've already taken back three, `sorry` is refused, and takes no turn.
 
+## A quick bite, or stay until closing
+`--turns N` sets the length of the date, from 10 turns to 60. It's 20 if you leave it out, and can
+come before or after `--seed`. Any other N is refused before the date begins, with exit code 2.
+
+The clock starts at 7:30 and moves five minutes a turn, so the longest date's last turn is at 12:25.
+A second date always takes 14 points, and you can always take back three answers, so a short date is
+the harder game. With the same seed and the same moves, a longer date brings the same questions and
+plates, and then carries on. The last line says how to have the evening again, as in
+`--seed 7 --turns 30`.
+
+If you take more than 55 plates, the chef has used up his usual remarks, and fills the last gaps
+with five specials that you won't see otherwise.
+
 ## What's proved
-For every turn of every evening:
+For every turn of every evening, of any length:
 - A remark answers the latest open question that it fits, and she adds that one fact to what she
   knows. The other questions stay open, in the same order.
 - A `sorry` takes back the answer of the turn before and no other, reopens its question in its old
@@ -82,9 +96,12 @@ For every turn of every evening:
   within reach again in five turns at most.
 - A gap is filled with a remark that hasn't been on the belt that evening. The chef never runs out,
   and working out a turn can't crash. Putting it into words is only tested.
+- He fills a gap with a special only when he has no other remark.
+- With the same seed and the same moves, dates of different lengths have the same questions and
+  plates until the shorter one ends, and she asks nothing after its last turn.
 - Each line that you type is read once, and whole. A move takes one turn, a refused `sorry` or any
-  other line changes nothing, and there's no other way to spend a turn. The date goes on for twenty
-  turns unless you leave or the input ends. Which lines are read as which moves is only tested.
+  other line changes nothing, and there's no other way to spend a turn. The date goes on for all of
+  its turns unless you leave or the input ends. Which lines are read as which moves is only tested.
 
 For her message:
 - When the date ends, a message is shown that's worded from just the facts and stray remarks that
@@ -113,9 +130,11 @@ For her message:
   that a number says the words beside it, and that the plates come round as shown.
 - What's said when you take an answer back or are refused, and that her later gestures leave that
   answer out.
-- The deal. Seeds 0 to 19 bring the plates that were recorded for them.
+- The deal. Seeds 0 to 19 bring the plates that were recorded for them, and no special comes before
+  you take a 56th plate.
+- That `--turns` gives the date its length or is refused, the clock, and the last line.
 - The commands, the banner for each verdict, that the chef serves the scarcest kind, that no topic
-  is raised twice, and that a tactful player gets a second date with seeds 0 to 99.
+  is raised twice, and that a tactful player gets a second date in twenty turns with seeds 0 to 99.
 
 No test can tell what a sentence means. That a fact says no more than its question and answer did,
 that a reply suits each remark that can reach it, and that a stock line says nothing about you, were
