@@ -1,10 +1,10 @@
 # Notes
 
 ## Open questions about the spec
-- What should fill the gaps at the end of a very long date? The usual remarks can fill 55, and a date
-  of 60 turns can leave 60. The `--turns` ticket doesn't say. To keep rules 5 and 8, there are five
-  new remarks, the chef's specials, which he serves only when he has no other. Their wording is the
-  programmer's, at the end of the table in src/remarks.stet.
+- What should fill the gaps at the end of a very long date? The usual remarks can fill 55, and a
+  date of 60 turns can leave 60. The `--turns` ticket doesn't say. To keep rules 5 and 8, there are
+  five new remarks, the chef's specials, which he serves only when he has no other. Their wording is
+  the programmer's, at the end of the table in src/remarks.stet.
 
 ## Rules that must always hold
 1. What I say is taken as the answer to the latest open question that it can grammatically answer,
@@ -54,8 +54,8 @@
 - The clock starts at 7:30 and moves five minutes a turn. The wording of a silence goes by the turns
   that are left, so it can differ between dates of different lengths.
 - The last line gives the seed, and `--turns` too unless the date had 20 turns.
-- A `--turns` that's missing its number, or isn't a whole number from 10 to 60, is refused on standard
-  error with exit code 2, before anything is printed. If it's given twice, the last one counts.
+- A `--turns` that's missing its number, or isn't a whole number from 10 to 60, is refused on
+  standard error with exit code 2, before the date begins. If it's given twice, the last one counts.
 - A plate is named by all of its words, in any case, with or without spaces, punctuation or symbols
   of any script. `w`, `s`, `q`, `h`, `?`, `quit` and `exit` work too, and `q` is for the questions.
 - A line has no limit on its length, and is held in memory until it ends.
