@@ -76,45 +76,52 @@ If you take more than 55 plates, the chef has used up his usual remarks, and fil
 with five specials that you won't see otherwise.
 
 ## What's proved
+The proofs cover what the game works out. The words that it prints, and their order and layout, are
+only tested, both on the screen and in her message.
+
 For every turn of every evening, of any length:
 - A remark answers the latest open question that it fits, and she adds that one fact to what she
   knows. The other questions stay open, in the same order.
-- A `sorry` takes back the answer of the turn before and no other, reopens its question in its old
-  place, and closes only its follow-up. The remark is then heard as any other is, but against just
-  the earlier questions. No plate is taken or served.
-- A `sorry` is refused just when the turn before gave no answer, or three have been taken back.
-- Each open question, and each that you've answered, either opens its topic or follows up an answer
-  that still stands.
-- A remark fits the questions of its own kinds. A person also fits "what" and a place "when", and
-  nothing else fits. Which kinds each remark is, and which kind each question asks for, are only
-  tested.
+- Each remark is listed under one or two kinds of question, such as "who" or "why", and fits those.
+  A person also fits "what" and a place "when", and nothing else fits. That each remark and question
+  is listed under the right kind is only tested.
 - If you wait, eat or say something that fits no open question, she learns no fact. She does
-  remember such a remark.
-- She asks the answer's follow-up if there is one, and otherwise raises the next topic on her list,
-  if any is left. She asks nothing while you eat, or after the last turn.
-- The plates that you don't take stay on the belt, all move the same distance round it, and are
-  within reach again in five turns at most.
-- A gap is filled with a remark that hasn't been on the belt that evening. The chef never runs out,
-  and working out a turn can't crash. Putting it into words is only tested.
-- He fills a gap with a special only when he has no other remark.
+  remember a remark that answered nothing.
+- She follows up your answer if its topic has another question. If it hasn't, or you gave no answer,
+  she raises the next topic on her list, if any is left. She asks nothing while you eat, or after
+  the last turn.
+- A `sorry` takes back the answer of the turn before and no other, reopens its question in its old
+  place, and closes only its follow-up. She then tries the remark again, against just the earlier
+  questions. No plate is taken or served.
+- A `sorry` is refused if the turn before gave no answer, or you've taken back three, and at no
+  other time.
+- No open question, and no answer that stands, follows up an answer that you took back or never
+  gave.
+- The plates that you don't take stay on the belt in the same order, and are within reach again in
+  five turns at most.
+- The chef fills each gap with a remark that hasn't been on the belt that evening, and never runs
+  out. He fills one with a special only when he has no other remark.
 - With the same seed and the same moves, dates of different lengths have the same questions and
-  plates until the shorter one ends, and she asks nothing after its last turn.
-- Each line that you type is read once, and whole. A move takes one turn, a refused `sorry` or any
-  other line changes nothing, and there's no other way to spend a turn. The date goes on for all of
-  its turns unless you leave or the input ends. Which lines are read as which moves is only tested.
+  plates until the shorter one ends. That the date gets the `--seed` and `--turns` that you typed is
+  only tested.
+- Each line that you type is read once, and whole. A move takes one turn, and nothing else does. A
+  refused `sorry`, or a line that isn't a move, changes nothing. Which lines count as which moves is
+  only tested.
+- The date goes on for all of its turns, unless you leave, or the input ends or can't be read.
+- Working out a turn can't crash.
 
 For her message:
-- When the date ends, a message is shown that's worded from just the facts and stray remarks that
-  she heard. The exception is input that can't be read, which stops the game.
-- Its paragraphs have each fact's sentence and each stray remark, word for word, and neither sister
-  words any other fact, or any question. The facts are sorted into one group for each topic. The
-  order that they're printed in, the sentences themselves, the stock lines around them and the
-  layout are only tested.
-- An answer that you took back is always followed by "No, wait, they took that bit back." No feeling
-  or count of moods comes from it, and Bea doesn't repeat it.
-- Her verdict counts all that she heard and you didn't take back. It's a second date just when you
-  have 14 points, which takes at least seven answers that she liked. Which answers she likes, and
-  the banner that announces the verdict, are only tested.
+- She writes one when the date ends, from all that she heard, unless the input couldn't be read.
+- It has a sentence for each of your answers, and quotes each remark that answered nothing. That all
+  of it gets printed, with a paragraph for each topic, is only tested.
+- When either sister retells an answer, it's one that you gave, and neither repeats a question. That
+  their other lines add nothing about you is only tested.
+- An answer that you took back is always followed by "No, wait, they took that bit back." It doesn't
+  affect her feelings or the closing tally, and her sister doesn't repeat it.
+- She decides on a second date if you have 14 points or more, and never with fewer. An answer that
+  stands is worth 2 if it charmed or impressed her, 0 if it puzzled her and -3 if it alarmed her,
+  and a remark that answered nothing is worth -1. So it takes at least seven answers that she liked.
+  Which mood each answer puts her in is only tested.
 
 ## What's only tested
 - Grammar. Each remark's kinds are compared with what its words suggest, and each question's with
