@@ -23,3 +23,27 @@ For the owner to decide. I don't count these as bugs:
   that emoji ends in an invisible mark (U+FE0F). NOTES.md says that symbols may go with a plate's
   words. `Sorry.` with a full stop is refused too. Neither costs a turn.
 - A long date's message can repeat a feeling, such as "Don't tell Mum.", since each mood has five.
+
+## 2027-01-07, at e4d2305: no bug found
+
+What I tried, where the review above didn't look:
+- Whether a date can be won. I searched the moves of seeds 0 to 2999 with a separate model, and
+  played about 2,970 of the wins that it found on the built program. Each got its second date.
+- Every run of up to four answers on a topic, 529,258 in all, through the program's own wording. I
+  searched the 11,115 distinct lines for wrong pronouns, doubled words, missing capitals and unfilled
+  gaps, and found none. I read all of the templates, and 170 of the lines.
+- Live play through a pipe, a socket and a non-blocking pipe, a byte at a time, and with harmless
+  signals between moves. Each screen came before the next move, and the date ended without waiting
+  for the input to close. A slow reader of the output lost nothing.
+- About 45 command lines, such as repeated options and numbers that would wrap round to 30, and 36
+  odd ways to type a move, such as `+1`, a byte order mark and the smallest integer.
+- The README's two examples, which are as printed.
+
+For the owner to decide. I don't count these as bugs:
+- One ten-turn date in ten can't be won, whatever you do: 300 of seeds 0 to 2999. With
+  `--seed 4 --turns 10`, the best play gets 13 points of the 14. Of seeds 0 to 19, it's 4, 13 and 14,
+  and a search with the program's own turns agrees. The ticket wants a short date to be harder, but
+  nothing tells a player who replays such an evening that it's hopeless. All 3,000 can be won in 14
+  turns.
+- `--turns 5 --turns 30` and `--turns x --turns 30` play 30 turns, without a word about the first.
+  NOTES.md says that the last one counts, and the ticket that any other N is refused.
