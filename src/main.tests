@@ -493,6 +493,62 @@ test "sorry on the last turn of a short date, and she asks nothing more" with sc
   check_date("--turns 10 --seed 303", typed, "7:30", short_sorry_evening)
 }
 
+// Checks her closing line, the banner and the tally.
+fn check_verdict(options: Str, typed: Str, closing: Str, banner: Str, tally: Str) {
+  with_game(() => {
+    text = transcript_with(options, typed.words().list())
+    [.., last_words, _, result, _] = text.split_text("\n\n").list() else panic("she wrote nothing")
+    expect unwrapped(last_words) == closing
+    expect result.starts_with("== {banner} ==") and result.ends_with("=\n{tally}")
+  })
+}
+
+test "a short date is won with as many points as it has turns" with scenarios {
+  (options, typed, tally) = each(
+    (
+      "--seed 4 --turns 10",
+      "wait 3 3 3 wait 1 5 2 1 2",
+      "charmed 5, impressed 2, puzzled 0, alarmed 0, answered nothing 1",
+    ),
+    (
+      "--seed 28 --turns 10",
+      "2 wait 5 6 3 3 4 wait 6 wait",
+      "charmed 4, impressed 1, puzzled 2, alarmed 0, answered nothing 0",
+    ),
+    (
+      "--seed 213 --turns 13",
+      "wait 4 6 wait 6 5 2 2 5 wait 5 wait 5",
+      "charmed 6, impressed 2, puzzled 0, alarmed 1, answered nothing 0",
+    ),
+  )
+
+  closing = "I've missed my stop and I don't care. I'm asking them out for Thursday."
+  check_verdict(options, typed, closing, "There will be a second date", tally)
+}
+
+test "a point fewer loses it, and leaving early doesn't make a date short" with scenarios {
+  (options, typed, tally) = each(
+    (
+      "--seed 123 --turns 10",
+      "2 wait wait 4 6 5 1 6 3 5",
+      "charmed 3, impressed 3, puzzled 1, alarmed 1, answered nothing 0",
+    ),
+    (
+      "--seed 309 --turns 13",
+      "wait 6 5 1 6 wait wait 4 3 6 wait wait wait",
+      "charmed 4, impressed 2, puzzled 1, alarmed 0, answered nothing 0",
+    ),
+    (
+      "--seed 411",
+      "wait wait 4 3 wait 6 3 3 2 wait leave",
+      "charmed 2, impressed 4, puzzled 0, alarmed 0, answered nothing 0",
+    ),
+  )
+
+  closing = "I nearly asked them out again. I had my mouth open. Then the bus came."
+  check_verdict(options, typed, closing, "No second date", tally)
+}
+
 const thirty_evening: [u8] = embed "golden/turns/thirty.txt"
 
 test "a longer date goes on past 9:05, and still has only three sorries" with scenarios {

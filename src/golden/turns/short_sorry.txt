@@ -96,12 +96,13 @@ Nora  The last thing they put in the oven was a chandelier. And here's me with
       officer. They fought back, armed with half a ton of caviar. No, wait,
       they took that bit back. I mean, imagine.
 
-      I nearly asked them out again. I had my mouth open. Then the bus came.
+      I'm going to have to get some hobbies by Thursday. Can I borrow your
+      good coat?
 
 Bea   nora. go back to the part where under the coat they had half a ton of
       caviar.
 
-== No second date ============================================================
+== There will be a second date ===============================================
 charmed 2, impressed 4, puzzled 0, alarmed 0, answered nothing 0
 
 To have this evening again, use --seed 303 --turns 10.
