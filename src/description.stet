@@ -1,5 +1,6 @@
 // What she tells her sister. She's given only the facts that she heard, so she has no way to bring
 // in a question that you didn't answer or a remark that you didn't take.
+import ./evening { Length }
 import ./questions { Fact, Statement }
 import ./topics { Mood, Topic }
 
@@ -55,13 +56,24 @@ spec fn points_for(mood: Mood) -> Int {
   if mood is :charmed | :impressed { 2 } else if mood is :alarmed { -3 } else { 0 }
 }
 
-pub fn verdict(facts: [Fact], strays: Size) -> Verdict {
-  claim result.is_second_date() == (facts.sum(fact => points_for(fact.mood())) - strays >= 14)
+spec fn points_to_win(length: Int) -> Int {
+  if length <= 13 { length } else { 14 }
+}
 
-  // However you go about it, you can't win without seven answers that she liked.
+// `length` is what the date was set to, even if you left early.
+pub fn verdict(facts: [Fact], strays: Size, length: Length) -> Verdict {
+  claim result.is_second_date()
+    == (facts.sum(fact => points_for(fact.mood())) - strays >= points_to_win(length))
+
+  // However you go about it, you can't win without five answers that she liked, or six in a date of
+  // 11 or 12 turns, or seven in a longer one.
+  spec liked = facts.count(fact => fact.mood() is :charmed | :impressed)
   claim if result.is_second_date() {
-    facts.count(fact => fact.mood() is :charmed | :impressed) >= 7
+    liked >= if length == 10 { 5 } else if length <= 12 { 6 } else { 7 }
   }
+
+  // No date asks too much: pleasing her on half of its turns wins it, if you say nothing else.
+  claim if 2 * liked >= length and liked == facts.size and strays == 0 { result.is_second_date() }
 
   points = warmth(facts, strays)
   alarms = count_of(:alarmed, facts)

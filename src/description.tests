@@ -1,4 +1,5 @@
-import ./evening { Evening }
+import ./belt { reach }
+import ./evening { Evening, Move, usual_length }
 import ./helpers { first_fact, heard, stated, tactful_moves }
 
 test "facts on one topic go together, however they were interleaved" {
@@ -9,21 +10,30 @@ test "facts on one topic go together, however they were interleaved" {
     == [stated([prison, theft]), stated([karaoke])]
 }
 
-test "a second date takes fourteen points" {
-  expect verdict(heard(charmed: 7), 0) == :smitten
-  expect verdict(heard(charmed: 7), 1) == :undecided
-  expect verdict(heard(charmed: 3, impressed: 4, puzzled: 5), 0) == :dazzled
-  expect verdict(heard(charmed: 10, alarmed: 2), 0) == :reckless
-  expect verdict(heard(charmed: 9, alarmed: 2), 0) == :undecided
+test "a second date takes fourteen points in a date of the usual length" {
+  expect verdict(heard(charmed: 7), 0, usual_length) == :smitten
+  expect verdict(heard(charmed: 7), 1, usual_length) == :undecided
+  expect verdict(heard(charmed: 3, impressed: 4, puzzled: 5), 0, usual_length) == :dazzled
+  expect verdict(heard(charmed: 10, alarmed: 2), 0, usual_length) == :reckless
+  expect verdict(heard(charmed: 9, alarmed: 2), 0, usual_length) == :undecided
+}
+
+test "in a short date, she chooses her words for a win or a loss as in any other" {
+  expect verdict(heard(charmed: 5), 0, 10) == :smitten
+  expect verdict(heard(charmed: 2, impressed: 3), 0, 10) == :dazzled
+  expect verdict(heard(charmed: 8, alarmed: 2), 0, 10) == :reckless
+  expect verdict(heard(charmed: 5), 1, 10) == :undecided
+  expect verdict(heard(charmed: 3), 0, 10) == :undecided
+  expect verdict(heard(charmed: 3), 1, 10) == :stranger
 }
 
 test "under six points, she says what went wrong" {
-  expect verdict(heard(charmed: 3), 0) == :undecided
-  expect verdict(heard(charmed: 3), 1) == :stranger
-  expect verdict(heard(), 0) == :stranger
-  expect verdict(heard(charmed: 4, alarmed: 1), 0) == :frightened
-  expect verdict(heard(puzzled: 2, alarmed: 1), 1) == :baffled
-  expect verdict(heard(), 2) == :baffled
+  expect verdict(heard(charmed: 3), 0, usual_length) == :undecided
+  expect verdict(heard(charmed: 3), 1, usual_length) == :stranger
+  expect verdict(heard(), 0, usual_length) == :stranger
+  expect verdict(heard(charmed: 4, alarmed: 1), 0, usual_length) == :frightened
+  expect verdict(heard(puzzled: 2, alarmed: 1), 1, usual_length) == :baffled
+  expect verdict(heard(), 2, usual_length) == :baffled
 }
 
 test "tact earns a second date on each of the first hundred evenings" {
@@ -32,5 +42,29 @@ test "tact earns a second date on each of the first hundred evenings" {
   for move in tactful_moves(seed) { _ = evening.play(move) }
 
   talk = evening.talk
-  expect verdict(talk.facts(), talk.strays.size).is_second_date()
+  expect verdict(talk.facts(), talk.strays.size, usual_length).is_second_date()
+}
+
+// Searches the plates and silences for a way to a second date. It gives up on a line of play once
+// charming her on every turn that's left wouldn't be enough.
+fn can_be_won(evening: Evening) -> Bool {
+  at_best = evening.talk.facts() + heard(charmed: evening.turns_left)
+  if not verdict(at_best, evening.talk.strays.size, evening.length).is_second_date() {
+    return false
+  }
+
+  if evening.is_over() { return true }
+
+  var moves = List.filled_by(reach, position => Move.pick_up(position)) + [Move.wait]
+  outcomes = moves.map(move => {
+    var next = copy evening
+    _ = next.play(move)
+    next
+  })
+
+  outcomes.sorted_by(next => -warmth(next.talk.facts(), next.talk.strays.size)).any(can_be_won)
+}
+
+test "none of the first hundred evenings is hopeless, however short the date" {
+  expect can_be_won(Evening(u64(each(0..100)), Length(each(10..=14))))
 }

@@ -83,8 +83,8 @@ pub fn expect_lines(lines: [Text], file: [u8]) {
 }
 
 // Returns the moves of a player who always gives the answer that she'd like best, or else waits.
-pub fn tactful_moves(seed: u64) -> List<Move> {
-  var evening = Evening(seed), moves = List<Move>()
+pub fn tactful_moves(seed: u64, length: Length = usual_length) -> List<Move> {
+  var evening = Evening(seed, length), moves = List<Move>()
   while not evening.is_over() {
     var best = Move.wait, best_warmth = -1
     for position in 0..reach {

@@ -93,17 +93,20 @@ fn play(edit evening: Evening) {
 fn go_on_date(edit evening: Evening) {
   // What's shown is the message about all that she heard, and no other is written.
   claim if succeeds {
-    message.exchange.calls.size == 1 and any message.exchange(statements, strays) returned text {
+    message.exchange.calls.size == 1 and any message.exchange(statements, strays, _) returned text {
       statements == evening.talk.statements and strays == evening.talk.strays and show(text) called
     }
   }
+
+  // She judges you by the length that the date was set to, however soon you left.
+  claim before message.exchange(_, _, length) { length == old evening.length }
 
   // That's the evening that you played, since no other is begun.
   claim never uses Evening.new
 
   play(edit evening)
   show(narration.parting(evening))
-  show(message.exchange(evening.talk.statements, evening.talk.strays))
+  show(message.exchange(evening.talk.statements, evening.talk.strays, evening.length))
 }
 
 fn main() -> u8 {

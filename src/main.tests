@@ -135,7 +135,7 @@ test "her message is about all that you said, whenever you leave" (
       }
     }
 
-    letter = message.exchange(conveyed.statements, conveyed.strays)
+    letter = message.exchange(conveyed.statements, conveyed.strays, usual_length)
     farewell = "To have this evening again, use --seed {seed}.\n"
     expect text.ends_with("\n\n{letter}\n{farewell}")
     expect text.contains("The belt stops.") == (turns == 20)
@@ -157,6 +157,26 @@ test "tact earns a second date, even if you leave early" with scenarios {
     moves = tactful_moves(7)
     expect played(7, moves[..each(15, 20)]).contains("\n== There will be a second date ==")
     expect played(7, moves[..3]).contains("\n== No second date ==")
+  })
+}
+
+type ShortLength = Int where 10 <= it <= 15
+
+test "the banner goes by the tally and the date's length, whenever you leave" (
+  seed: u64,
+  length: ShortLength,
+  turns: Turns,
+) with scenarios {
+  with_game(() => {
+    lines = tactful_moves(seed, length).first_items(turns).map(line_for)
+    text = transcript_with("--seed {seed} --turns {length}", lines.map(line => line[..]))
+    [.., banner, tally, "", _] = text.lines() else panic("she wrote nothing")
+    [charmed, impressed, _, alarmed, strays] =
+      tally.words().filter_map(word => word.trim_suffix(",").to_int()) else panic("there are five")
+
+    points = 2 * charmed + 2 * impressed - 3 * alarmed - strays
+    is_won = points >= 14 or points >= length
+    expect banner.starts_with(if is_won { "== There will be a second" } else { "== No second" })
   })
 }
 

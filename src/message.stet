@@ -1,17 +1,18 @@
-// Words her message to her sister, from nothing but what she heard you say.
+// Words her message to her sister, from nothing but what she heard you say and the date's length.
 import ./description { Verdict, count_of, paragraphs, verdict }
+import ./evening { Length }
 import ./layout { labeled, rule }
 import ./questions { Fact, Statement, standing }
 import ./remarks { Remark }
 import ./topics { Mood }
 import ./wording { nth, uncapitalize }
 
-pub fn exchange(statements: [Statement], strays: [Remark]) -> Text {
+pub fn exchange(statements: [Statement], strays: [Remark], length: Length) -> Text {
   // Her message comes from all that she heard, and her verdict from all of it that stands.
   claim any message(told, quoted, decided) returned _ {
     told == statements
       and quoted == strays
-      and decided == verdict(standing(statements), strays.size)
+      and decided == verdict(standing(statements), strays.size, length)
   }
 
   // Neither sister mentions any other fact, or a question that you didn't answer.
@@ -25,7 +26,7 @@ pub fn exchange(statements: [Statement], strays: [Remark]) -> Text {
   claim before reported(said) { statements.has(said) }
 
   facts = standing(statements)
-  decision = verdict(facts, strays.size)
+  decision = verdict(facts, strays.size, length)
   rule("Later, on the bus")
     + "\n"
     + labeled("Bea   ", "well?? what are they like")

@@ -46,7 +46,7 @@ test "her whole message" {
   prison = Fact { question: Question { topic: :prison }, answer: :only_twice }
   karaoke = Fact { question: Question { topic: :karaoke }, answer: :forty_times }
   theft = Fact { question: prison.follow_up() else panic("there's more"), answer: :crowbar }
-  expect exchange(stated([prison, karaoke, theft]), [:mother]) == """
+  expect exchange(stated([prison, karaoke, theft]), [:mother], usual_length) == """
     == Later, on the bus =========================================================
 
     Bea   well?? what are they like
@@ -72,12 +72,12 @@ test "her whole message" {
 }
 
 test "if you said nothing, she has nothing to tell" {
-  expect message([], [], verdict([], 0))
+  expect message([], [], verdict([], 0, usual_length))
     == ["I wish I had more to tell you. I still feel as if I haven't met them."]
 }
 
 test "her sister doesn't say that she was the one you waited for" {
-  text = unwrapped(exchange(stated([first_fact(:waiting, :eleven_years)]), []))
+  text = unwrapped(exchange(stated([first_fact(:waiting, :eleven_years)]), [], usual_length))
   expect text.contains("Nora They waited for me outside for eleven years.")
   expect text.contains("the part where they waited for you outside for eleven years.")
 }
@@ -110,7 +110,7 @@ fn repeated_by_bea(page: Str) -> Text {
 
 test "any fact means the same when her sister repeats it" {
   for fact in all_facts(each(Topic.all)) {
-    repeated = repeated_by_bea(exchange(stated([fact]), []))
+    repeated = repeated_by_bea(exchange(stated([fact]), [], usual_length))
     expect meaning(:bea, repeated) == meaning(:nora, fact.told_to_sister())
   }
 }
@@ -123,7 +123,7 @@ fn as_told(said: Statement) -> Text {
 // Checks the message as it's printed: it has each of these sentences once, and besides them only
 // reviewed lines. Her sister can only repeat one of the facts that stand.
 fn check_only_conveyed(statements: [Statement], strays: [Remark]) {
-  page = unwrapped(exchange(statements, strays))
+  page = unwrapped(exchange(statements, strays, usual_length))
   [_, letter, reply] = page.split_text("= Bea well?? what are they like Nora ")
       .flat_map(part => part.split_text(" Bea ").list())
     else panic("it has three parts")
@@ -179,7 +179,7 @@ test "each topic is printed in the order that you told it, with her strongest fe
   for move in playable(seed, moves) { _ = evening.play(move) }
 
   facts = evening.talk.facts()
-  page = exchange(evening.talk.statements, evening.talk.strays)
+  page = exchange(evening.talk.statements, evening.talk.strays, usual_length)
   printed = page.split_text("\n\n").list()[2..].map(unwrapped)
 
   // An answer that you took back counts as speaking of its topic.
@@ -235,18 +235,22 @@ test "the banner agrees with what she tells her sister" {
     (heard(), Verdict.stranger, "No second date"),
   )
 
-  text = exchange(stated(facts), [])
+  text = exchange(stated(facts), [], usual_length)
   expect unwrapped(text).contains("{reviewed_closing(decision)} Bea ")
   expect text.contains("\n== {banner} ==") and text.count("second date") == 1
 }
 
 test "a remark that answered nothing can cost the second date" {
-  expect exchange(stated(heard(charmed: 7)), [:crowbar]).contains("== No second date ==")
+  expect exchange(stated(heard(charmed: 7)), [:crowbar], usual_length)
+    .contains("== No second date ==")
 }
 
 test "the last line counts each mood" {
-  expect exchange(stated(heard(charmed: 1, impressed: 2, puzzled: 3, alarmed: 4)), [:love, :bath])
-    .ends_with("\ncharmed 1, impressed 2, puzzled 3, alarmed 4, answered nothing 2\n")
+  expect exchange(
+    stated(heard(charmed: 1, impressed: 2, puzzled: 3, alarmed: 4)),
+    [:love, :bath],
+    usual_length,
+  ).ends_with("\ncharmed 1, impressed 2, puzzled 3, alarmed 4, answered nothing 2\n")
 }
 
 test "an answer that you took back is told where you said it, and she has no feeling about it" {
@@ -264,7 +268,7 @@ test "an answer that you took back is told where you said it, and she has no fee
 
 // Returns her closing line, Bea's reply, the banner and the tally.
 fn ending(statements: [Statement]) -> Text {
-  exchange(statements, []).split_text("\n\n").list().last_items(3).join("\n\n")
+  exchange(statements, [], usual_length).split_text("\n\n").list().last_items(3).join("\n\n")
 }
 
 test "answers that you took back don't change the verdict, the tally or what Bea asks" {
@@ -274,5 +278,6 @@ test "answers that you took back don't change the verdict, the tally or what Bea
 }
 
 test "if nothing stands, her sister asks about the list" {
-  expect exchange(taken_back(heard(alarmed: 1)), []).contains("Bea   did you even use the list\n")
+  expect exchange(taken_back(heard(alarmed: 1)), [], usual_length)
+    .contains("Bea   did you even use the list\n")
 }
