@@ -21,6 +21,8 @@
    fact rests on it, it earns and costs nothing, and her message gives it only as taken back.
 10. With the same seed and the same moves, dates of different lengths bring the same questions and
     plates, until the shorter one ends. She asks nothing after its last turn.
+11. Whether I get a second date depends only on my points and the length that the date was set to,
+    even if I leave early. A date of 10 to 13 turns takes a point a turn, and a longer one 14.
 
 ## Other rules
 - When you answer a question, you convey what it takes for granted. "A crowbar" after "What did you
@@ -49,8 +51,7 @@
 - Her sister repeats the standing fact that Nora felt most strongly about, or the latest of those.
   If none stands, she asks about the list.
 - An answer that charms or impresses her is worth 2 points, one that puzzles her 0, one that alarms
-  her -3, and a remark that fits nothing -1. A second date takes 14, however long the date is,
-  and even if you leave early.
+  her -3, and a remark that fits nothing -1.
 - The clock starts at 7:30 and moves five minutes a turn. The wording of a silence goes by the turns
   that are left, so it can differ between dates of different lengths.
 - The last line gives the seed, and `--turns` too unless the date had 20 turns.

@@ -67,10 +67,13 @@ answer, or you've already taken back three, `sorry` is refused, and takes no tur
 come before or after `--seed`. Any other N is refused before the date begins, with exit code 2.
 
 The clock starts at 7:30 and moves five minutes a turn, so the longest date's last turn is at 12:25.
-A second date always takes 14 points, and you can always take back three answers, so a short date is
-the harder game. With the same seed and the same moves, a longer date brings the same questions and
-plates, and then carries on. The last line says how to have the evening again, as in
-`--seed 7 --turns 30`.
+You can always take back three answers. With the same seed and the same moves, a longer date brings
+the same questions and plates, and then carries on. The last line says how to have the evening
+again, as in `--seed 7 --turns 30`.
+
+To earn a second date in 10 to 13 turns, you need as many points as the date has turns. Any longer
+one takes 14. That goes by the length that you set, even if you leave early. About one ten-turn date
+in 900 is hopeless, however well you play. A slightly longer one can be too, but more rarely.
 
 If you take more than 55 plates, the chef has used up his usual remarks, and fills the last gaps
 with five specials that you won't see otherwise.
@@ -118,10 +121,11 @@ For her message:
   their other lines add nothing about you is only tested.
 - An answer that you took back is always followed by "No, wait, they took that bit back." It doesn't
   affect her feelings or the closing tally, and her sister doesn't repeat it.
-- She decides on a second date if you have 14 points or more, and never with fewer. An answer that
-  stands is worth 2 if it charmed or impressed her, 0 if it puzzled her and -3 if it alarmed her,
-  and a remark that answered nothing is worth -1. So it takes at least seven answers that she liked.
-  Which mood each answer puts her in is only tested.
+- She decides on a second date if you have 14 points, or as many as the turns that the date was set
+  to, and never otherwise. An answer that stands is worth 2 if it charmed or impressed her, 0 if it
+  puzzled her and -3 if it alarmed her, and a remark that answered nothing is worth -1. So it takes
+  at least five answers that she liked in 10 turns, six in 11 or 12, and seven in more. Which mood
+  each answer puts her in is only tested.
 
 ## What's only tested
 - Grammar. Each remark's kinds are compared with what its words suggest, and each question's with
@@ -142,6 +146,7 @@ For her message:
 - That `--turns` gives the date its length or is refused, the clock, and the last line.
 - The commands, the banner for each verdict, that the chef serves the scarcest kind, that no topic
   is raised twice, and that a tactful player gets a second date in twenty turns with seeds 0 to 99.
+- That each of those seeds can be won in a date of 10, 11, 12, 13 or 14 turns.
 
 No test can tell what a sentence means. That a fact says no more than its question and answer did,
 that a reply suits each remark that can reach it, and that a stock line says nothing about you, were

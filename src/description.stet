@@ -45,7 +45,9 @@ pub fn warmth(facts: [Fact], strays: Size) -> Int {
 }
 
 const warmth_for_maybe = 6
-const warmth_for_second_date = 14
+
+// A short date takes only a point for each of its turns.
+fn warmth_for_second_date(length: Length) -> Int { min(length, 14) }
 
 pub type Verdict = smitten | dazzled | reckless | undecided | frightened | baffled | stranger
 
@@ -77,7 +79,7 @@ pub fn verdict(facts: [Fact], strays: Size, length: Length) -> Verdict {
 
   points = warmth(facts, strays)
   alarms = count_of(:alarmed, facts)
-  if points >= warmth_for_second_date {
+  if points >= warmth_for_second_date(length) {
     if alarms >= 2 { return :reckless }
     return if count_of(:impressed, facts) > count_of(:charmed, facts) { :dazzled } else { :smitten }
   }
