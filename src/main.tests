@@ -366,6 +366,19 @@ test "a remark that's taken back and fits no earlier question answers nothing" w
   check_sorry(210, typed, fits_nothing_evening)
 }
 
+test "the narrator says which questions she tried a remark against" with scenarios {
+  with_game(() => {
+    (seed, typed, tried) = each(
+      (1837, "only twice, sorry, sorry", "every earlier open question"),
+      (111, "half a ton of caviar", "every open question"),
+      (111, "sorry, half a ton of caviar", "every open question"),
+    )
+
+    text = transcript(u64(seed), typed.split_text(", ").list())
+    expect text.contains("\n      She tries it against {tried}. It fits nothing.\n")
+  })
+}
+
 const twice_evening: [u8] = embed "golden/sorry/twice.txt"
 
 test "the new answer can be taken back too, so that the remark goes further back" with scenarios {

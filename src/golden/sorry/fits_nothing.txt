@@ -1,7 +1,7 @@
 You   "Sorry, no. I was answering something else."
 Nora  "Oh, thank goodness."
       [Taken back: You live with your getaway driver.]
-      She tries it against everything she's asked. It fits nothing.
+      She tries it against every earlier open question. It fits nothing.
 Nora  "Sorry. Next one. When did you last cry?"
 
 == 7:40, 18 turns left =======================================================

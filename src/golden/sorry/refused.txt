@@ -21,7 +21,7 @@ That isn't within reach. Type 1 to 6, wait, sorry, questions, help or leave.
 You   "Sorry, no. I was answering something else."
 Nora  "Oh. I did wonder."
       [Taken back: The last thing you sold was your mother.]
-      She tries it against everything she's asked. It fits nothing.
+      She tries it against every earlier open question. It fits nothing.
 Nora  "Sorry. Next one. When did you last dance?"
 
 == 7:40, 18 turns left =======================================================

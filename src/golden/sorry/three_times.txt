@@ -1,7 +1,7 @@
 You   "Sorry, no. I was answering something else."
 Nora  "Oh. I did wonder."
       [Taken back: The last thing you put in the oven was a hot-water bottle.]
-      She tries it against everything she's asked. It fits nothing.
+      She tries it against every earlier open question. It fits nothing.
 Nora  "Sorry. Next one. Where were you, the day you got that little scar?"
 
 == 7:40, 18 turns left =======================================================
