@@ -47,6 +47,7 @@ pub type Player {
   gaps: Set<Int> = Set(),
   seen: Set<Text> = Set(),
   last_answer: Answer? = none,
+  strays: Int = 0,
 }
 
 // What you need to remember of an answer, to know what taking it back should do.
@@ -139,6 +140,7 @@ fn Player.take_back(edit self, answer: Answer, story: Str) {
 fn Player.check_hearing(edit self, remark: Remark, among: Int, story: Str) {
   at = @open[..among].find_last_where(question => answers_by_ear(remark, question)) else {
     expect not story.contains("[Nora is")
+    @check_blank_look(among, story)
     return
   }
 
@@ -151,4 +153,24 @@ fn Player.check_hearing(edit self, remark: Remark, among: Int, story: Str) {
 
   fact = story.cut_text("[Nora is ").1?.cut_text(". ").1?.cut(']').0 else panic("there's no fact")
   @last_answer = Answer { remark, question: @open.remove(at), place: at, fact }
+}
+
+// The narrator has four lines for a remark that fits nothing, which come in turn. Whatever one says
+// of the questions that she tried has to be true.
+fn Player.check_blank_look(edit self, tried: Int, story: Str) {
+  questions = if tried == @open.size {
+    "every open question"
+  } else {
+    "every earlier open question"
+  }
+
+  looks: List<Text> = [
+    "She tries it against {questions}. It fits nothing.",
+    "It answers nothing. It just lies there on the counter between you.",
+    "It answers nothing. She gives it a small, brave laugh.",
+    "It answers nothing. She looks behind her, in case it was for someone else.",
+  ]
+
+  expect looks.filter(look => story.contains(look)) == [looks[@strays % 4]]
+  @strays += 1
 }
