@@ -34,7 +34,8 @@
   nothing, until all fourteen are used, and asks nothing after the last turn.
 - If you answer all 56 questions, the date still goes on to its last turn, with none listed as open.
 - A remark that fits nothing is used up. It never answers a later question, and her message quotes
-  it word for word.
+  it word for word. The narrator has four lines for it, in turn. The first says that she tried
+  "every open question", or on the turn of a `sorry`, "every earlier open question".
 - When you take an answer back, she's relieved if it had alarmed her, says that she did wonder if it
   had puzzled her, and otherwise had rather liked it. It no longer counts in choosing her gestures.
 - A `sorry` that doesn't follow an answer is refused for that, even if you've used all three. Lines

@@ -138,7 +138,8 @@ For her message:
   left. Each topic is in the order that you told it, and ends with her strongest feeling about the
   answers that stand, if any do.
 - The screen. A simulated player, who sees only what's printed, checks the order of the questions,
-  that a number says the words beside it, and that the plates come round as shown.
+  that a number says the words beside it, that the plates come round as shown, and that the narrator
+  is right about which questions she tried.
 - What's said when you take an answer back or are refused, and that her later gestures leave that
   answer out.
 - The deal. Seeds 0 to 19 bring the plates that were recorded for them, and no special comes before

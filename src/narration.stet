@@ -28,7 +28,7 @@ pub fn turn(played: Turn, evening: Evening) -> Text {
     :answered(fact, is_late) =>
       your_words(played, fact.answer) + answer(fact, is_late, evening.talk.facts())
     :blurted(remark) =>
-      your_words(played, remark) + aside(nth(blank_looks, evening.talk.strays.size))
+      your_words(played, remark) + aside(nth(blank_looks(played), evening.talk.strays.size))
     :ate(dish) => aside("{mouthful(dish)} She waits politely while you chew.")
     :waited => aside(nth(silences, evening.turns_left))
   }
@@ -142,12 +142,19 @@ const alarmed_gestures: [Str] = [
   "The man on the next stool asks for his bill.",
 ]
 
-const blank_looks: [Str] = [
-  "It answers nothing. She looks behind her, in case it was for someone else.",
-  "She tries it against everything she's asked. It fits nothing.",
-  "It answers nothing. It just lies there on the counter between you.",
-  "It answers nothing. She gives it a small, brave laugh.",
-]
+// After a sorry, she tries only the questions before the one that's reopened.
+fn blank_looks(played: Turn) -> List<Str> {
+  [
+    "It answers nothing. She looks behind her, in case it was for someone else.",
+    if played.taken_back is none {
+      "She tries it against every open question. It fits nothing."
+    } else {
+      "She tries it against every earlier open question. It fits nothing."
+    },
+    "It answers nothing. It just lies there on the counter between you.",
+    "It answers nothing. She gives it a small, brave laugh.",
+  ]
+}
 
 const silences: [Str] = [
   "You say nothing. The belt squeaks.",
