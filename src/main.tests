@@ -480,6 +480,18 @@ test "an evening can be played again from the seed that it prints" with scenario
   })
 }
 
+test "a random evening that's cut off by Ctrl-C has already told you its seed" with scenarios {
+  with_game(() => {
+    game = start_command("", has_terminal: true)
+    game.type_text("wait\n")
+    expect becomes_true(1s, () => game.stdout().contains("19 turns left"))
+    game.signal(:int)
+    expect game.wait_for_exit(1s) == 130
+    expect game.stdout().contains("To have this evening again, use --seed ")
+    expect not game.stdout().contains("Later, on the bus")
+  })
+}
+
 test "a bad option is refused" with scenarios {
   with_game(() => {
     expect run_command("--seed soon").exit_code == 2
