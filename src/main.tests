@@ -472,11 +472,22 @@ test "leaving is the same as the end of the input, and she still writes" with sc
   })
 }
 
+fn options_to_replay(text: Str) -> Str {
+  (_, some(rest)) = text.cut_text("To have this evening again, use ") else panic("there's no seed")
+  rest.cut('.').0
+}
+
+// Returns what the same evening prints when it's the game that picks the seed.
+fn with_last_line_early(text: Str) -> Text {
+  last_line = text.lines().last() else panic("it printed nothing")
+  text.replace("\n\n== 7:30, ", "\n\n{last_line}\n\n== 7:30, ")
+}
+
 test "an evening can be played again from the seed that it prints" with scenarios {
   with_game(() => {
     first = run_command("", input: "1\n4\n").stdout
-    seed = first.cut_text("--seed ").1?.trim().trim_suffix(".").to_u64() else panic("no seed")
-    expect transcript(seed, ["1", "4"]) == first
+    seed = options_to_replay(first).trim_prefix("--seed ").to_u64() else panic("no seed")
+    expect with_last_line_early(transcript(seed, ["1", "4"])) == first
   })
 }
 
@@ -489,6 +500,34 @@ test "a random evening that's cut off by Ctrl-C has already told you its seed" w
     expect game.wait_for_exit(1s) == 130
     expect game.stdout().contains("To have this evening again, use --seed ")
     expect not game.stdout().contains("Later, on the bus")
+  })
+}
+
+type Cut = interrupt | hang_up | kill
+
+test "a random evening can be had again, however and whenever it's cut off" (
+  length: Length,
+  keys: [Key; 9],
+  turns: Turns,
+  cut: Cut,
+  has_terminal: Bool,
+) with scenarios {
+  with_game(() => {
+    lines = keys.first_items(turns).map(key => key.line)
+    game = start_command("--turns {length}", has_piped_output: true, has_terminal: has_terminal)
+    for line in lines { game.type_text("{line}\n") }
+    expect becomes_true(1s, () => game.stdout().count("Coming round:") == lines.size + 1)
+    game.signal(match cut {
+      :interrupt => :int
+      :hang_up => :hup
+      :kill => :kill
+    })
+
+    expect game.wait_for_exit(1s) is not none
+
+    // You saw what those options print, up to where you'd leave, and its last line at the start.
+    again = transcript_with(options_to_replay(game.stdout()), lines)
+    expect game.stdout() == with_last_line_early(again).cut_text("You stand up").0
   })
 }
 
@@ -628,10 +667,10 @@ test "you can answer all 56 questions, and the date goes on with none open" with
 test "--turns can come before or after --seed, or without it" with scenarios {
   with_game(() => {
     first = transcript_with("--turns 30", ["1", "4"])
-    again = first.cut_text("again, use ").1?.trim().trim_suffix(".") else panic("no last line")
+    again = options_to_replay(first)
     seed = again.strip_suffix(" --turns 30") else panic("no length")
-    expect transcript_with(again, ["1", "4"]) == first
-    expect transcript_with("--turns 30 {seed}", ["1", "4"]) == first
+    expect with_last_line_early(transcript_with(again, ["1", "4"])) == first
+    expect with_last_line_early(transcript_with("--turns 30 {seed}", ["1", "4"])) == first
   })
 }
 

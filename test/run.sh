@@ -27,3 +27,16 @@ status=0
 test "$status" = 2
 expect_text errors 'standard input'
 test "$(grep -c 'second date' out)" = 0
+
+# A random evening's seed is out before the first move, so even a kill can't lose it in a buffer.
+mkfifo moves
+"$PROGRAM" --turns 30 < moves > cut_off &
+game=$!
+exec 3> moves
+for _ in $(seq 300); do
+  if grep -q 'Coming round' cut_off; then break; fi
+  sleep 0.1
+done
+kill -KILL "$game"
+wait "$game" 2> /dev/null || true
+expect_text cut_off 'To have this evening again, use --seed '
