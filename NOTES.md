@@ -55,7 +55,9 @@
   her -3, and a remark that fits nothing -1.
 - The clock starts at 7:30 and moves five minutes a turn. The wording of a silence goes by the turns
   that are left, so it can differ between dates of different lengths.
-- The last line gives the seed, and `--turns` too unless the date had 20 turns.
+- The last line gives the seed, and `--turns` too unless the date had 20 turns. If the game picked
+  the seed, that line and a blank one also come just before the first "7:30" heading, and are out
+  before it waits for a move. Ctrl-C stops the game at once, and she writes no message.
 - A `--turns` that's missing its number, or isn't a whole number from 10 to 60, is refused on
   standard error with exit code 2, before the date begins. If it's given twice, the last one counts.
 - A plate is named by all of its words, in any case, with or without spaces, punctuation or symbols

@@ -10,6 +10,9 @@ about you. You have twenty turns to earn a second date, unless you ask for more 
     tmp/main --seed 7    # the same evening every time
     tmp/main --turns 10  # a quick bite
 
+A new evening tells you its seed before your first move, as well as on the last line, so you can
+have it again even after Ctrl-C.
+
 | Type | To |
 |-|-|
 | `1` to `6`, or a plate's words | take that plate, and say it or eat it |
@@ -145,6 +148,7 @@ For her message:
 - The deal. Seeds 0 to 19 bring the plates that were recorded for them, and no special comes before
   you take a 56th plate.
 - That `--turns` gives the date its length or is refused, the clock, and the last line.
+- That a random evening can be had again from what it has printed, whenever it's cut off.
 - The commands, the banner for each verdict, that the chef serves the scarcest kind, that no topic
   is raised twice, and that a tactful player gets a second date in twenty turns with seeds 0 to 99.
 - That each of those seeds can be won in a date of 10, 11, 12, 13 or 14 turns.

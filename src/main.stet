@@ -77,8 +77,6 @@ fn play(edit evening: Evening) {
   }
 
   var input = io.stdin()
-  show(narration.opening(evening.talk))
-  show(display.help())
   show(display.counter(evening))
 
   while not evening.is_over() {
@@ -112,10 +110,17 @@ fn go_on_date(edit evening: Evening) {
 fn main() -> u8 {
   options = cli.read<Options>("small-talk") catch e { return cli.report(e) }
   seed = options.seed else u64(Random.below(random_seeds))
+  turns_option = if options.turns == usual_length { "" } else { " --turns {options.turns}" }
+  how_to_replay = "To have this evening again, use --seed {seed}{turns_option}."
+
   var evening = Evening(seed, options.turns)
+  show(narration.opening(evening.talk))
+  show(display.help())
+
+  // The date may be cut off before its last line, and then you'd never learn a random seed.
+  if options.seed is none { show("{how_to_replay}\n") }
   go_on_date(edit evening) catch e { return io.report(2, "small-talk: {e}") }
 
-  turns_option = if options.turns == usual_length { "" } else { " --turns {options.turns}" }
-  Console.print("To have this evening again, use --seed {seed}{turns_option}.")
+  Console.print(how_to_replay)
   0
 }
