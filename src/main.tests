@@ -189,6 +189,28 @@ test "a line that isn't a move costs no turn" with scenarios {
   })
 }
 
+test "a plate or a command may come with a full stop or an emoji" with scenarios {
+  with_game(() => {
+    typed_and_meant = [
+      ("...", "nonsense"),
+      ("❤\u{fe0f}", "nonsense"),
+      ("1.", "nonsense"),
+      ("my mother ❤\u{fe0f}", "1"),
+      ("s.", "nonsense"),
+      ("Sorry.", "sorry"),
+      ("Questions?", "questions"),
+      ("wait...", "wait"),
+      ("HELP 🤷\u{200d}♀\u{fe0f}", "help"),
+      (`"Leave!"`, "leave"),
+      ("wait", "wait"),
+    ]
+
+    text = transcript(7, typed_and_meant.map(line => line.0))
+    expect screens(text).size == 4 and text.count("That isn't within reach.") == 4
+    expect text == transcript(7, typed_and_meant.map(line => line.1))
+  })
+}
+
 test "a refused sorry is only told why, and changes nothing" (seed: u64, positions: [Position; 20])
     with scenarios {
   with_game(() => {
