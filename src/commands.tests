@@ -52,13 +52,78 @@ test "a plate's words may have another keyboard's quotes, dashes and spaces" {
 }
 
 // U+FFFD is a symbol, but it stands for bytes that weren't text, which may have been a word.
-test "any punctuation, symbol or space may go with a plate's words, and nothing else may" {
+fn is_mark(c: Char) -> Bool {
+  (unicode.category(c).label[0] is 'P' | 'S' | 'Z' and c != '\u{fffd}')
+    or c.is_space()
+    or Int(c) is 0x200d | 0xfe0e | 0xfe0f | 0xe0020..=0xe007f
+}
+
+// The planes that are left out have only ideographs, private characters and unassigned ones.
+fn characters() -> List<Char> {
+  codes = List.filled_by(0x2_0000, at => at) + List.filled_by(0x200, at => 0xe_0000 + at)
+  codes.filter_map(code => Char.of(u32(code)))
+}
+
+test "any mark may go with a plate's words or a command's, and nothing else may" {
   belt = Evening(7).belt
-  for code in 0..0x2_0000 {
-    c = Char.of(u32(code)) else continue
-    is_mark = unicode.category(c).label[0] is 'P' | 'S' | 'Z' and c != '\u{fffd}'
-    expected: Command = if is_mark or c.is_space() { :play(:pick_up(0)) } else { :unknown }
-    expect (code, parse("my{c} mother", belt)) == (code, expected)
+  (start, end, meant) =
+    each(("my", " mother", Command.play(:pick_up(0))), ("sor", "ry", Command.play(:take_back)))
+
+  for c in characters() {
+    expected: Command = if is_mark(c) { meant } else { :unknown }
+    expect (Int(c), parse("{start}{c}{end}", belt)) == (Int(c), expected)
+  }
+}
+
+table Decoration | text: Str {
+  nothing        | ""
+  space          | " "
+  full_stop      | "."
+  question_mark  | "?"
+  quote          | "“"
+  heart          | "❤\u{fe0f}"
+  plain_heart    | "❤\u{fe0e}"
+  thumbs_up      | "👍🏽"
+  family         | "👩\u{200d}👩\u{200d}👧"
+  welsh_flag     | "🏴\u{e0067}\u{e0062}\u{e0077}\u{e006c}\u{e0073}\u{e007f}"
+}
+
+// Puts these before the letters in turn, and the last of them at the end.
+fn decorated(words: Str, decorations: [Decoration; 5]) -> Text {
+  var line = ""
+  for at, letter in words.char_list() { line += "{decorations[at % 4].text}{letter}" }
+  line + decorations[4].text
+}
+
+test "however you decorate a plate's words or a command's, they mean the same" (
+  seed: u64,
+  decorations: [Decoration; 5],
+  is_shouted: Bool,
+) {
+  belt = Evening(seed).belt
+  commands: List<Text> = ["wait", "sorry", "questions", "help", "leave", "quit", "exit"]
+  for words in commands + belt.plates[..6].map(name) {
+    line = decorated(words, decorations)
+    expect parse(words, belt) != :unknown
+    expect parse(if is_shouted { line.upper_ascii() } else { line }, belt) == parse(words, belt)
+  }
+}
+
+// A stray key or an emoji must never cost a turn.
+test "a number, a letter, a question mark or an empty line takes no mark but a plain space" {
+  belt = Evening(7).belt
+  short = each("", "1", "?", "w", "s", "q", "h")
+  for mark in characters().filter(is_mark) {
+    line = "{short}{mark}"
+    expected: Command = if mark is ' ' | '\t' | '\n' | '\r' | '\u{c}' {
+      parse(short, belt)
+    } else if line == "?" {
+      :help
+    } else {
+      :unknown
+    }
+
+    expect (line, parse(line, belt)) == (line, expected)
   }
 }
 
