@@ -61,6 +61,10 @@
 - A `--turns` that's missing its number, or isn't a whole number from 10 to 60, is refused on
   standard error with exit code 2, before the date begins. If it's given twice, the last one counts.
 - A plate is named by all of its words, in any case, with or without spaces, punctuation or symbols
-  of any script. `w`, `s`, `q`, `h`, `?`, `quit` and `exit` work too, and `q` is for the questions.
+  of any script, or the invisible characters that emoji are built with: U+200D, U+FE0E, U+FE0F and
+  U+E0020 to U+E007F. `wait`, `sorry`, `questions`, `help`, `leave`, `quit` and `exit` are read in
+  the same way.
+- `w`, `s`, `q`, `h` and `?` work too, and `q` is for the questions. They and the plate numbers take
+  no punctuation, so `1.` and `s.` are refused. So is a line such as `...`, which is never a wait.
 - A line has no limit on its length, and is held in memory until it ends.
 - If the input can't be read, the game stops with exit code 2, and she writes no message.

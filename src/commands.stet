@@ -6,19 +6,28 @@ import ./evening { Move }
 pub type Command = play(Move) | questions | help | leave | unknown
 
 pub fn parse(line: Str, belt: Belt) -> Command {
+  // The short forms have to be exact, so that a line such as "..." is never a wait.
   typed = line.trim().lower_ascii()
   match typed {
-    "" | "w" | "wait" => :play(:wait)
-    "s" | "sorry" => :play(:take_back)
-    "q" | "questions" => :questions
-    "?" | "h" | "help" => :help
-    "leave" | "quit" | "exit" => :leave
+    "" | "w" => :play(:wait)
+    "s" => :play(:take_back)
+    "q" => :questions
+    "?" | "h" => :help
     else => if named_plate(typed, belt) is some(position) {
       :play(:pick_up(position))
     } else {
-      :unknown
+      named_command(without_punctuation(typed))
     }
   }
+}
+
+table named_command(word: Str) -> Command {
+  "wait"                      => :play(:wait)
+  "sorry"                     => :play(:take_back)
+  "questions"                 => :questions
+  "help"                      => :help
+  "leave" or "quit" or "exit" => :leave
+  else                        => :unknown
 }
 
 // Finds a plate within reach by its number, or by all of its words.
@@ -41,11 +50,17 @@ fn name(plate: Plate) -> Text {
 // This takes the place of bytes that aren't UTF-8. It's a symbol, but they may have been a word.
 const unreadable: Char = '\u{fffd}'
 
+// The invisible characters that emoji are built with: the joiner, the two that choose a plain or a
+// colourful style, and the tags that spell out a flag.
+fn is_emoji_glue(c: Char) -> Bool {
+  c is '\u{200d}' | '\u{fe0e}' | '\u{fe0f}' | '\u{e0020}'..='\u{e007f}'
+}
+
 fn without_punctuation(text: Str) -> Text {
   var words = ""
   for c in text.chars {
     is_punctuation = c.is_space() or (unicode.is_punctuation_or_symbol(c) and c != unreadable)
-    if not is_punctuation { words.push_char(c) }
+    if not is_punctuation and not is_emoji_glue(c) { words.push_char(c) }
   }
 
   words
