@@ -113,16 +113,15 @@ Nora  The last thing they put in the oven was a champion racehorse. They baked
 
       The last thing they sold was half a ton of caviar. The buyer was the
       family tortoise. The handover took place at their nan's. They parted
-      with half a ton of caviar because they needed an alibi. And here's me
-      with my library card.
+      with half a ton of caviar because they needed an alibi.
 
       Their greatest fear is their getaway driver. The fear began on their
-      birthday. Your Graham has never done that.
+      birthday.
 
       They waited for me outside just until teatime. Don't make that face.
 
       They kept their coat on to make their dad proud. Under the coat they had
-      an archbishop. You can tell Mum that one.
+      an archbishop.
 
       I've missed my stop and I don't care. I'm asking them out for Thursday.
 
