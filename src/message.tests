@@ -121,7 +121,7 @@ fn as_told(said: Statement) -> Text {
 }
 
 // Checks the message as it's printed: it has each of these sentences once, and besides them only
-// reviewed lines. Her sister can only repeat one of the facts that stand.
+// reviewed lines, with no feeling twice. Her sister can only repeat one of the facts that stand.
 fn check_only_conveyed(statements: [Statement], strays: [Remark]) {
   page = unwrapped(exchange(statements, strays, usual_length))
   [_, letter, reply] = page.split_text("= Bea well?? what are they like Nora ")
@@ -136,7 +136,10 @@ fn check_only_conveyed(statements: [Statement], strays: [Remark]) {
   }
 
   for decision in Verdict.all { rest = rest.replace(reviewed_closing(decision), "") }
-  for (_, feeling) in reviewed_feelings { rest = rest.replace(feeling, "") }
+  for (_, feeling) in reviewed_feelings {
+    expect rest.count(feeling) <= 1
+    rest = rest.replace(feeling, "")
+  }
 
   rest = rest.replace("They said, in answer to nothing:", "").replace("I keep turning it over.", "")
   expect rest.is_blank()
@@ -171,45 +174,68 @@ fn strongest_mood(facts: [Fact]) -> Mood? {
   })
 }
 
-test "each topic is printed in the order that you told it, with her strongest feeling about it" (
-  seed: u64,
-  moves: [Move; usual_length],
-) {
-  var evening = Evening(seed)
-  for move in playable(seed, moves) { _ = evening.play(move) }
-
-  facts = evening.talk.facts()
-  page = exchange(evening.talk.statements, evening.talk.strays, usual_length)
+// Each paragraph ends in the first feeling of its strongest mood that she hasn't used, if any.
+fn check_paragraphs(statements: [Statement], strays: [Remark]) {
+  page = exchange(statements, strays, usual_length)
   printed = page.split_text("\n\n").list()[2..].map(unwrapped)
+  var unused = copy reviewed_feelings
 
   // An answer that you took back counts as speaking of its topic.
-  for at, on_topic in evening.talk.statements.group_by(said => said.fact.question.topic).values() {
+  for at, on_topic in statements.group_by(said => said.fact.question.topic).values() {
     story = on_topic.map(as_told).join(" ")
     paragraph = printed[at].trim_prefix("Nora ")
     believed = on_topic.filter(said => not said.is_taken_back).map(said => said.fact)
-    if believed.is_empty() {
-      expect paragraph == story
+    if unused.find_where(((mood, _)) => mood == strongest_mood(believed)) is some(next) {
+      expect paragraph == "{story} {unused.remove(next).1}"
     } else {
-      expect reviewed_feelings.any(((mood, feeling)) => {
-        mood == strongest_mood(believed) and paragraph == "{story} {feeling}"
-      })
+      expect paragraph == story
     }
   }
 
+  facts = standing(statements)
   if facts.last_where(fact => fact.mood() == strongest_mood(facts)) is some(fact) {
     expect meaning(:bea, repeated_by_bea(page)) == meaning(:nora, fact.told_to_sister())
   }
 }
 
+test "each topic is printed in the order that you told it, with her strongest feeling about it" (
+  seed: u64,
+  length: Length,
+  moves: [Move; 60],
+) {
+  var evening = Evening(seed, length)
+  for move in playable(seed, moves[..length], length) { _ = evening.play(move) }
+
+  check_paragraphs(evening.talk.statements, evening.talk.strays)
+}
+
+// Returns an answer in this tone to the topic's first question.
+fn fact_in(tone: Tone, topic: Topic) -> Fact {
+  question = Question { topic }
+  answer =
+    Remark.all.first_where(remark => remark.tone == tone and remark.answers(question.wants()))
+  Fact { question, answer: answer else panic("there's one in each tone") }
+}
+
+test "she uses each feeling once at most, even if you speak of every topic" (
+  tones: [Tone; 14],
+  withdrawn: [Topic; 3],
+) {
+  var statements = List<Statement>()
+  for at, topic in Topic.all {
+    statements.push(Statement {
+      fact: fact_in(tones[at], topic),
+      is_taken_back: withdrawn.has(topic),
+    })
+  }
+
+  check_paragraphs(statements, [])
+  check_only_conveyed(statements, [])
+}
+
 test "nothing is cut from a message that has every topic and twenty stray remarks" {
   tone = each(Tone.all)
-  facts = Topic.all.map(topic => {
-    question = Question { topic }
-    answer =
-      Remark.all.first_where(remark => remark.tone == tone and remark.answers(question.wants()))
-    Fact { question, answer: answer else panic("there's one in each tone") }
-  })
-
+  facts = Topic.all.map(topic => fact_in(tone, topic))
   check_only_conveyed(stated(facts), Remark.all[..20])
 }
 
