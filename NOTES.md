@@ -48,7 +48,8 @@
   of them, even in an answer that you took back. Such an answer is told where you said it, followed
   at once by "No, wait, they took that bit back."
 - Each topic ends with her strongest feeling about the answers that stand: alarmed, then puzzled,
-  impressed and charmed. If none stands, it has no feeling.
+  impressed and charmed. If none stands, it has no feeling. Each mood has five feelings, which she
+  uses in order and once at most. After that, a topic that would end in that mood has no feeling.
 - Her sister repeats the standing fact that Nora felt most strongly about, or the latest of those.
   If none stands, she asks about the list.
 - An answer that charms or impresses her is worth 2 points, one that puzzles her 0, one that alarms

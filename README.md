@@ -142,7 +142,7 @@ For her message:
   sister gets the same fact as you saw, but for the pronouns, and repeats it with the same meaning.
 - The printed message. Take away what you conveyed, and only stock lines about her feelings are
   left. Each topic is in the order that you told it, and ends with her strongest feeling about the
-  answers that stand, if any do.
+  answers that stand, if any do and she hasn't used all five of that mood. No feeling comes twice.
 - The screen. A simulated player, who sees only what's printed, checks the order of the questions,
   that a number says the words beside it, that the plates come round as shown, and that the narrator
   is right about which questions she tried.

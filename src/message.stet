@@ -5,7 +5,7 @@ import ./layout { labeled, rule }
 import ./questions { Fact, Statement, standing }
 import ./remarks { Remark }
 import ./topics { Mood }
-import ./wording { nth, uncapitalize }
+import ./wording { uncapitalize }
 
 pub fn exchange(statements: [Statement], strays: [Remark], length: Length) -> Text {
   // Her message comes from all that she heard, and her verdict from all of it that stands.
@@ -63,7 +63,8 @@ fn message(statements: [Statement], strays: [Remark], decision: Verdict) -> List
     facts = standing(paragraph)
     if not facts.is_empty() {
       mood = strongest(facts).mood()
-      part += " " + nth(feelings(mood), moods.count(other => other == mood))
+      used = moods.count(other => other == mood)
+      if feelings(mood).get(used) is some(feeling) { part += " {feeling}" }
       moods.push(mood)
     }
 
@@ -124,6 +125,7 @@ table closing(decision: Verdict) -> Str {
   :stranger   => "I wish I had more to tell you. I still feel as if I haven't met them."
 }
 
+// She uses these in order, and each of them once at most.
 fn feelings(mood: Mood) -> [Str] {
   match mood {
     :charmed => charmed_feelings
