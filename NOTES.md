@@ -1,11 +1,5 @@
 # Notes
 
-## Open questions about the spec
-- What should fill the gaps at the end of a very long date? The usual remarks can fill 55, and a
-  date of 60 turns can leave 60. The `--turns` ticket doesn't say. To keep rules 5 and 8, there are
-  five new remarks, the chef's specials, which he serves only when he has no other. Their wording is
-  the programmer's, at the end of the table in src/remarks.stet.
-
 ## Rules that must always hold
 1. What I say is taken as the answer to the latest open question that it can grammatically answer,
    by the rule in README.md, and to no other. If there's none, she learns nothing from it. After
@@ -43,7 +37,9 @@
 - There are three dishes. One that you eat is replaced by a remark, and isn't in her message.
 - The chef serves the kind of remark that the belt is shortest of, among those that he has left. He
   doesn't count a person as an object, or a place as a time. An animal counts as a person and an
-  object, and an event as a time and a place. His specials wait until you take a 56th plate.
+  object, and an event as a time and a place.
+- His usual remarks fill 55 gaps. From the 56th plate that you take, he serves his five specials,
+  which stay as they're worded at the end of the table in src/remarks.stet.
 - Her message calls you "they". It has a paragraph for each topic, in the order that you first spoke
   of them, even in an answer that you took back. Such an answer is told where you said it, followed
   at once by "No, wait, they took that bit back."
@@ -60,7 +56,8 @@
   the seed, that line and a blank one also come just before the first "7:30" heading, and are out
   before it waits for a move. Ctrl-C stops the game at once, and she writes no message.
 - A `--turns` that's missing its number, or isn't a whole number from 10 to 60, is refused on
-  standard error with exit code 2, before the date begins. If it's given twice, the last one counts.
+  standard error with exit code 2, before the date begins.
+- If an option is given twice, only the last one is checked and counts.
 - A plate is named by all of its words, in any case, with or without spaces, punctuation or symbols
   of any script, or the invisible characters that emoji are built with: U+200D, U+FE0E, U+FE0F and
   U+E0020 to U+E007F. `wait`, `sorry`, `questions`, `help`, `leave`, `quit` and `exit` are read in

@@ -713,6 +713,15 @@ test "any other length, or a missing one, is refused before the date begins" wit
   })
 }
 
+test "if an option is given twice, only the last one is checked and counts" with scenarios {
+  with_game(() => {
+    earlier = each("--turns 12", "--turns 5", "--turns x", "--seed 3", "--seed x")
+    expect transcript_with("{earlier} --seed 7 --turns 30", ["1"])
+      == transcript_with("--seed 7 --turns 30", ["1"])
+    expect run_command("--seed 7 --turns 30 {each("--turns 5", "--seed x")}").exit_code == 2
+  })
+}
+
 test "--help lists --turns" with scenarios {
   with_game(() => { expect run_command("--help").stdout.contains("--turns N") })
 }
