@@ -13,31 +13,33 @@ pub fn parse(line: Str, belt: Belt) -> Command {
     "s" => :play(:take_back)
     "q" => :questions
     "?" | "h" => :help
-    else => if named_plate(typed, belt) is some(position) {
-      :play(:pick_up(position))
+    else => if typed.to_int() is some(number) {
+      pick_up(number.checked_sub(1))
     } else {
-      named_command(without_punctuation(typed))
+      parse_words(without_punctuation(typed), belt)
     }
   }
 }
 
-table named_command(word: Str) -> Command {
-  "wait"                      => :play(:wait)
-  "sorry"                     => :play(:take_back)
-  "questions"                 => :questions
-  "help"                      => :help
-  "leave" or "quit" or "exit" => :leave
-  else                        => :unknown
+// Finds a command, or a plate within reach, by all of its words.
+fn parse_words(words: Str, belt: Belt) -> Command {
+  match words {
+    "wait" => :play(:wait)
+    "sorry" => :play(:take_back)
+    "questions" => :questions
+    "help" => :help
+    "leave" | "quit" | "exit" => :leave
+    else =>
+      pick_up(belt.plates[..reach].find_where(plate => without_punctuation(name(plate)) == words))
+  }
 }
 
-// Finds a plate within reach by its number, or by all of its words.
-fn named_plate(typed: Str, belt: Belt) -> Position? {
-  if typed.to_int() is some(number) { return Position.of(try number.checked_sub(1)) }
-
-  words = without_punctuation(typed)
-  Position.of(
-    try belt.plates[..reach].find_where(plate => without_punctuation(name(plate)) == words)
-  )
+fn pick_up(at: Int?) -> Command {
+  if at is some(index) and Position.of(index) is some(position) {
+    :play(:pick_up(position))
+  } else {
+    :unknown
+  }
 }
 
 fn name(plate: Plate) -> Text {
