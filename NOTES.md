@@ -11,12 +11,14 @@
 6. Her message has all that I conveyed, and nothing else about me.
 7. A line that the game doesn't understand never costs me a turn, and nor does a refused `sorry`.
 8. A seed deals the same belt as it always has: with the same plates taken, the same plates come.
+   With the same moves, so do the same questions.
 9. Once I take an answer back, she never goes on as if it were true. No open question or standing
    fact rests on it, it earns and costs nothing, and her message gives it only as taken back.
 10. With the same seed and the same moves, dates of different lengths bring the same questions and
     plates, until the shorter one ends. She asks nothing after its last turn.
 11. Whether I get a second date depends only on my points and the length that the date was set to,
-    even if I leave early. A date of 10 to 13 turns takes a point a turn, and a longer one 14.
+    even if I leave early. A date of 10 to 13 turns takes as many points as it has turns, and any
+    longer one takes 14.
 
 ## Other rules
 - When you answer a question, you convey what it takes for granted. "A crowbar" after "What did you

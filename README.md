@@ -22,8 +22,8 @@ have it again even after Ctrl-C.
 | `help` | see the commands |
 | `leave`, or Ctrl-D | end the date early |
 
-Words may have capitals, punctuation or emoji, so `Sorry.` and `my mother ❤️` both work. A number or
-a single letter has to stand alone.
+Words may have capitals, punctuation and nearly any emoji, so `Sorry.` and `my mother ❤️` both work.
+A number or a single letter has to stand alone.
 
 Three plates go by each turn, and the belt comes round in five. She asks nothing while you chew, so
 eating keeps a question on top until the answer that you want arrives.
