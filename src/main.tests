@@ -9,107 +9,89 @@ import ./player { Player, screens }
 
 fn with_game(scene: fn()) { scenarios.run(main, autostart: false, scene) }
 
-// Returns what the game prints for these lines.
-fn transcript(seed: u64, lines: [Str]) -> Text { transcript_with("--seed {seed}", lines) }
+// Returns what the game prints when it's run with these options, and you type these lines.
+fn transcript(options: Str, lines: [Text]) -> Text {
+  var text = ""
+  with_game(() => {
+    outcome = run_command(options, input: lines.map(line => "{line}\n").join(""))
+    expect outcome.exit_code == 0 and outcome.stderr == ""
+    text = outcome.stdout
+  })
 
-fn transcript_with(options: Str, lines: [Str]) -> Text {
-  outcome = run_command(options, input: lines.map(line => "{line}\n").join(""))
-  expect outcome.exit_code == 0 and outcome.stderr == ""
-  outcome.stdout
+  text
 }
 
-table Key | line: Str {
-  one     | "1"
-  two     | "2"
-  three   | "3"
-  four    | "4"
-  five    | "5"
-  six     | "6"
-  wait    | ""
+// Returns the lines that make these moves. Every other turn, a wait is just Enter.
+fn lines_for(moves: [Move]) -> List<Text> {
+  List.filled_by(moves.size, turn => match moves[turn] {
+    :pick_up(position) => "{position + 1}"
+    :wait => if turn % 2 == 0 { "" } else { "wait" }
+    :take_back => "sorry"
+  })
 }
 
 test "any evening prints whole lines that fit the screen, and ends after twenty turns" (
   seed: u64,
-  keys: [Key; 22],
+  moves: [Move; 22],
 ) with scenarios {
-  with_game(() => {
-    text = transcript(seed, keys.map(key => key.line))
-    expect text.ends_with("\n") and text.lines().all(line => line.size <= 78)
-    expect text.count("Still open") == 20
-  })
+  text = transcript("--seed {seed}", lines_for(playable(seed, moves, 22)))
+  expect text.ends_with("\n") and text.lines().all(line => line.size <= 78)
+  expect text.count("Still open") == 20
 }
 
-// Each of the lines has to take a turn, and the date has a turn for each.
-fn check_as_player(seed: u64, lines: [Str]) {
-  with_game(() => {
-    text = transcript_with("--seed {seed} --turns {lines.size}", lines)
-    shown = screens(text)
-    expect shown.size == lines.size and text.lines().all(line => line.size <= 78)
+// None of the moves may be refused, and the date has a turn for each.
+fn check_as_player(seed: u64, moves: [Move]) {
+  lines = lines_for(moves)
+  text = transcript("--seed {seed} --turns {lines.size}", lines)
+  shown = screens(text)
+  expect shown.size == lines.size and text.lines().all(line => line.size <= 78)
 
-    var you = Player(text, lines.size)
-    for turn, screen in shown {
-      you.look(screen)
-      you.follow(screen, lines[turn], shown.get(turn + 1))
-    }
-  })
+  var you = Player(text, lines.size)
+  for turn, screen in shown {
+    you.look(screen)
+    you.follow(screen, lines[turn], shown.get(turn + 1))
+  }
 }
 
-test "a player who sees only the screen finds that it keeps the rules" (seed: u64, keys: [Key; 20])
-    with scenarios {
-  check_as_player(seed, keys.map(key => key.line))
+test "a player who sees only the screen finds that it keeps the rules" (
+  seed: u64,
+  moves: [Move; 20],
+) with scenarios {
+  check_as_player(seed, playable(seed, moves))
 }
 
 test "so does one who keeps saying sorry" (seed: u64, positions: [Position; 20], from_turn: Turns)
     with scenarios {
-  lines = apologetic_moves(seed, positions, from_turn).map(line_for)
-  check_as_player(seed, lines.map(line => line[..]))
+  check_as_player(seed, apologetic_moves(seed, positions, from_turn))
 }
 
 test "so does one who stays for any length of time" (seed: u64, length: Length, moves: [Move; 60])
     with scenarios {
-  lines = playable(seed, moves[..length], length).map(line_for)
-  check_as_player(seed, lines.map(line => line[..]))
+  check_as_player(seed, playable(seed, moves[..length], length))
 }
 
 test "so does one who takes a plate every turn until closing" (seed: u64, positions: [Position; 60])
     with scenarios {
-  lines = greedy_moves(positions).map(line_for)
-  check_as_player(seed, lines.map(line => line[..]))
+  check_as_player(seed, greedy_moves(positions))
 }
 
 test "the first screen" with scenarios {
-  with_game(() => {
-    screen = """
-      == 7:30, 20 turns left =======================================================
-      Still open, latest first:
-        - How many times have you been to prison?
-        - What was the last thing you sold?
+  screen = """
+    == 7:30, 20 turns left =======================================================
+    Still open, latest first:
+      - How many times have you been to prison?
+      - What was the last thing you sold?
 
-      Last chance:                           Here next turn too:
-        1 "My mother."                         4 "During the eclipse."
-        2 (pork dumplings)                     5 "For the insurance money."
-        3 "At the coronation."                 6 (cucumber roll)
-      Coming round:
-          "Until the coast was clear."
-          "Only twice."
-          "In Monte Carlo."
-      """
-    expect transcript(7, []).contains("\n{screen}\n\n")
-  })
-}
-
-fn line_for(move: Move) -> Text {
-  match move {
-    :pick_up(position) => "{position + 1}"
-    :wait => "wait"
-    :take_back => "sorry"
-  }
-}
-
-// Returns what the game prints for these moves.
-fn played(seed: u64, moves: [Move]) -> Text {
-  lines = moves.map(line_for)
-  transcript(seed, lines.map(line => line[..]))
+    Last chance:                           Here next turn too:
+      1 "My mother."                         4 "During the eclipse."
+      2 (pork dumplings)                     5 "For the insurance money."
+      3 "At the coronation."                 6 (cucumber roll)
+    Coming round:
+        "Until the coast was clear."
+        "Only twice."
+        "In Monte Carlo."
+    """
+  expect transcript("--seed 7", []).contains("\n{screen}\n\n")
 }
 
 test "her message is about all that you said, whenever you leave" (
@@ -117,47 +99,42 @@ test "her message is about all that you said, whenever you leave" (
   moves: [Move; 20],
   turns: Turns,
 ) with scenarios {
-  with_game(() => {
-    allowed = playable(seed, moves[..turns])
-    text = played(seed, allowed)
-    shown = screens(text)
-    var evening = Evening(seed), conveyed = Conveyed {}
-    for at, move in allowed {
-      turn = evening.play(move)
-      conveyed.add(turn)
-      if turn.taken_back is some(fact) {
-        expect shown[at].story.contains("[Taken back: {fact.told_to_you()}]")
-      }
-
-      if turn.action is :answered(fact, _) {
-        expect shown[at].story.contains("Nora \"{fact.reply()}\"")
-        expect shown[at].story.contains("[Nora is {fact.mood()}. {fact.told_to_you()}]")
-      }
+  allowed = playable(seed, moves[..turns])
+  text = transcript("--seed {seed}", lines_for(allowed))
+  shown = screens(text)
+  var evening = Evening(seed), conveyed = Conveyed {}
+  for at, move in allowed {
+    turn = evening.play(move)
+    conveyed.add(turn)
+    if turn.taken_back is some(fact) {
+      expect shown[at].story.contains("[Taken back: {fact.told_to_you()}]")
     }
 
-    letter = message.exchange(conveyed.statements, conveyed.strays, usual_length)
-    farewell = "To have this evening again, use --seed {seed}.\n"
-    expect text.ends_with("\n\n{letter}\n{farewell}")
-    expect text.contains("The belt stops.") == (turns == 20)
-  })
+    if turn.action is :answered(fact, _) {
+      expect shown[at].story.contains("Nora \"{fact.reply()}\"")
+      expect shown[at].story.contains("[Nora is {fact.mood()}. {fact.told_to_you()}]")
+    }
+  }
+
+  letter = message.exchange(conveyed.statements, conveyed.strays, usual_length)
+  farewell = "To have this evening again, use --seed {seed}.\n"
+  expect text.ends_with("\n\n{letter}\n{farewell}")
+  expect text.contains("The belt stops.") == (turns == 20)
 }
 
 test "her message quotes the remarks that answered nothing" with scenarios {
-  with_game(() => {
-    text = unwrapped(transcript(7, ["for the insurance money", "until the coast was clear"]))
-    expect text.contains(
-      `in answer to nothing: "For the insurance money." "Until the coast was clear." I keep`
-    )
-    expect text.contains("answered nothing 2")
-  })
+  text = unwrapped(transcript("--seed 7", ["for the insurance money", "until the coast was clear"]))
+  expect text.contains(
+    `in answer to nothing: "For the insurance money." "Until the coast was clear." I keep`
+  )
+  expect text.contains("answered nothing 2")
 }
 
 test "tact earns a second date, even if you leave early" with scenarios {
-  with_game(() => {
-    moves = tactful_moves(7)
-    expect played(7, moves[..each(15, 20)]).contains("\n== There will be a second date ==")
-    expect played(7, moves[..3]).contains("\n== No second date ==")
-  })
+  moves = tactful_moves(7)
+  expect transcript("--seed 7", lines_for(moves[..each(15, 20)]))
+    .contains("\n== There will be a second date ==")
+  expect transcript("--seed 7", lines_for(moves[..3])).contains("\n== No second date ==")
 }
 
 type ShortLength = Int where 10 <= it <= 15
@@ -167,121 +144,106 @@ test "the banner goes by the tally and the date's length, whenever you leave" (
   length: ShortLength,
   turns: Turns,
 ) with scenarios {
-  with_game(() => {
-    lines = tactful_moves(seed, length).first_items(turns).map(line_for)
-    text = transcript_with("--seed {seed} --turns {length}", lines.map(line => line[..]))
-    [.., banner, tally, "", _] = text.lines() else panic("she wrote nothing")
-    [charmed, impressed, _, alarmed, strays] =
-      tally.words().filter_map(word => word.trim_suffix(",").to_int()) else panic("there are five")
+  lines = lines_for(tactful_moves(seed, length).first_items(turns))
+  text = transcript("--seed {seed} --turns {length}", lines)
+  [.., banner, tally, "", _] = text.lines() else panic("she wrote nothing")
+  [charmed, impressed, _, alarmed, strays] =
+    tally.words().filter_map(word => word.trim_suffix(",").to_int()) else panic("there are five")
 
-    points = 2 * charmed + 2 * impressed - 3 * alarmed - strays
-    is_won = points >= 14 or points >= length
-    expect banner.starts_with(if is_won { "== There will be a second" } else { "== No second" })
-  })
+  points = 2 * charmed + 2 * impressed - 3 * alarmed - strays
+  is_won = points >= 14 or points >= length
+  expect banner.starts_with(if is_won { "== There will be a second" } else { "== No second" })
 }
 
 test "a line that isn't a move costs no turn" with scenarios {
-  with_game(() => {
-    complaint = "That isn't within reach. Type 1 to 6, wait, sorry, questions, help or leave.\n\n"
-    expect transcript(1, ["7", "2", "hello", "0", "5"]).replace(complaint, "")
-      == transcript(1, ["2", "5"])
-    expect not transcript(1, ["help", "questions", "x"]).contains("19 turns left")
-  })
+  complaint = "That isn't within reach. Type 1 to 6, wait, sorry, questions, help or leave.\n\n"
+  expect transcript("--seed 1", ["7", "2", "hello", "0", "5"]).replace(complaint, "")
+    == transcript("--seed 1", ["2", "5"])
+  expect not transcript("--seed 1", ["help", "questions", "x"]).contains("19 turns left")
 }
 
 test "a plate or a command may come with a full stop or an emoji" with scenarios {
-  with_game(() => {
-    typed_and_meant = [
-      ("...", "nonsense"),
-      ("❤\u{fe0f}", "nonsense"),
-      ("1.", "nonsense"),
-      ("my mother ❤\u{fe0f}", "1"),
-      ("s.", "nonsense"),
-      ("Sorry.", "sorry"),
-      ("Questions?", "questions"),
-      ("wait...", "wait"),
-      ("HELP 🤷\u{200d}♀\u{fe0f}", "help"),
-      (`"Leave!"`, "leave"),
-      ("wait", "wait"),
-    ]
+  typed_and_meant: List<(Text, Text)> = [
+    ("...", "nonsense"),
+    ("❤\u{fe0f}", "nonsense"),
+    ("1.", "nonsense"),
+    ("my mother ❤\u{fe0f}", "1"),
+    ("s.", "nonsense"),
+    ("Sorry.", "sorry"),
+    ("Questions?", "questions"),
+    ("wait...", "wait"),
+    ("HELP 🤷\u{200d}♀\u{fe0f}", "help"),
+    (`"Leave!"`, "leave"),
+    ("wait", "wait"),
+  ]
 
-    text = transcript(7, typed_and_meant.map(line => line.0))
-    expect screens(text).size == 4 and text.count("That isn't within reach.") == 4
-    expect text == transcript(7, typed_and_meant.map(line => line.1))
-  })
+  text = transcript("--seed 7", typed_and_meant.map(line => line.0))
+  expect screens(text).size == 4 and text.count("That isn't within reach.") == 4
+  expect text == transcript("--seed 7", typed_and_meant.map(line => line.1))
 }
 
 test "a refused sorry is only told why, and changes nothing" (seed: u64, positions: [Position; 20])
     with scenarios {
-  with_game(() => {
-    // This player tries it before every plate, so that only the refusals differ.
-    moves = apologetic_moves(seed, positions, 0)
-    insistent = moves.flat_map(move => if move is :take_back { [move] } else { [:take_back, move] })
-    text = played(seed, insistent)
-    refusals = [
-      "There's nothing to take back. It has to be straight after an answer.\n\n",
-      "She has believed that three times already. This one stands.\n\n",
-    ]
+  // This player tries it before every plate, so that only the refusals differ.
+  moves = apologetic_moves(seed, positions, 0)
+  insistent = moves.flat_map(move => if move is :take_back { [move] } else { [:take_back, move] })
+  text = transcript("--seed {seed}", lines_for(insistent))
+  refusals = [
+    "There's nothing to take back. It has to be straight after an answer.\n\n",
+    "She has believed that three times already. This one stands.\n\n",
+  ]
 
-    expect refusals.sum(refusal => text.count(refusal)) == insistent.size - 20
-    expect text.replace(refusals[0], "").replace(refusals[1], "") == played(seed, moves)
-  })
+  expect refusals.sum(refusal => text.count(refusal)) == insistent.size - 20
+  expect text.replace(refusals[0], "").replace(refusals[1], "")
+    == transcript("--seed {seed}", lines_for(moves))
 }
 
 test "the help gives each command, and the rule for people and places" with scenarios {
-  with_game(() => {
-    help = """
-      She takes each remark as the answer to the latest open question that it can
-      grammatically answer. A person can be a "what", and a place a "when". Three
-      plates go by each turn, and what you leave comes round again.
+  help = """
+    She takes each remark as the answer to the latest open question that it can
+    grammatically answer. A person can be a "what", and a place a "when". Three
+    plates go by each turn, and what you leave comes round again.
 
-        1 to 6       take a plate, and say it or eat it (or type its words)
-        wait, Enter  say nothing, and she'll try another topic
-        sorry        take back the answer that you just gave (three times at most)
-        questions    list all that's still open
-        help         show this again
-        leave        end the date early
-      """
-    expect transcript(7, []).contains("\n\n{help}\n\n== 7:30")
-  })
+      1 to 6       take a plate, and say it or eat it (or type its words)
+      wait, Enter  say nothing, and she'll try another topic
+      sorry        take back the answer that you just gave (three times at most)
+      questions    list all that's still open
+      help         show this again
+      leave        end the date early
+    """
+  expect transcript("--seed 7", []).contains("\n\n{help}\n\n== 7:30")
 }
 
 test "asking for help or for the questions shows them, and changes nothing else" with scenarios {
-  with_game(() => {
-    plain = transcript(7, ["1"])
-    (before, some(after)) = plain.cut_text(`You   "My mother."`) else panic("you said it")
-    (command, reply) =
-      each(("help", display.help()), ("questions", display.open_questions(Evening(7).talk.open)))
+  plain = transcript("--seed 7", ["1"])
+  (before, some(after)) = plain.cut_text(`You   "My mother."`) else panic("you said it")
+  (command, reply) =
+    each(("help", display.help()), ("questions", display.open_questions(Evening(7).talk.open)))
 
-    expect transcript(7, [command, "1"]) == "{before}{reply}\nYou   \"My mother.\"{after}"
-  })
+  expect transcript("--seed 7", [command, "1"]) == "{before}{reply}\nYou   \"My mother.\"{after}"
 }
 
 test "the turn that README.md shows" with scenarios {
-  with_game(() => {
-    turn = """
-      You   "Only twice."
-            It takes her a moment. You must mean: How many times have you been to
-            prison?
-      Nora  "Oh. My sister said you'd just laugh at that one."
-            She nods for slightly too long.
-            [Nora is puzzled. You have been to prison only twice.]
-      Nora  "What did you steal, to end up in prison?"
-      """
-    text = transcript_with(each("--seed 7", "--seed 7 --turns 20"), ["", "only twice"])
-    expect text.contains("\n\n{turn}\n\n== 7:40, 18 turns left ==")
-    expect text.ends_with("\nTo have this evening again, use --seed 7.\n")
-  })
+  turn = """
+    You   "Only twice."
+          It takes her a moment. You must mean: How many times have you been to
+          prison?
+    Nora  "Oh. My sister said you'd just laugh at that one."
+          She nods for slightly too long.
+          [Nora is puzzled. You have been to prison only twice.]
+    Nora  "What did you steal, to end up in prison?"
+    """
+  text = transcript(each("--seed 7", "--seed 7 --turns 20"), ["", "only twice"])
+  expect text.contains("\n\n{turn}\n\n== 7:40, 18 turns left ==")
+  expect text.ends_with("\nTo have this evening again, use --seed 7.\n")
 }
 
 // Checks the story of an evening's only turn, and the first thing that her sister is told.
 fn check_one_remark(seed: u64, line: Str, story: Str, told: Str) {
-  with_game(() => {
-    text = transcript(seed, [line, "leave"])
-    expect screens(text)[0].story == unwrapped(story)
-    expect unwrapped(text).contains("what are they like Nora {told} ")
-    expect text.contains("answered nothing 0")
-  })
+  text = transcript("--seed {seed}", [line, "leave"])
+  expect screens(text)[0].story == unwrapped(story)
+  expect unwrapped(text).contains("what are they like Nora {told} ")
+  expect text.contains("answered nothing 0")
 }
 
 test "my mother can be what I'm most afraid of" with scenarios {
@@ -353,99 +315,131 @@ test "a place answers when, if that's later than where" with scenarios {
 }
 
 test "an object doesn't answer who, nor a plain time where" with scenarios {
-  with_game(() => {
-    text = transcript(111, ["half a ton of caviar", "last christmas", "leave"])
-    expect screens(text)[2].questions[2..]
-      == ["Who do you live with?", "Where did you spend your last holiday?"]
-    expect unwrapped(text).contains(`to nothing: "Half a ton of caviar." "Last Christmas." I keep`)
-    expect text.contains("charmed 0, impressed 0, puzzled 0, alarmed 0, answered nothing 2")
-  })
+  text = transcript("--seed 111", ["half a ton of caviar", "last christmas", "leave"])
+  expect screens(text)[2].questions[2..]
+    == ["Who do you live with?", "Where did you spend your last holiday?"]
+  expect unwrapped(text).contains(`to nothing: "Half a ton of caviar." "Last Christmas." I keep`)
+  expect text.contains("charmed 0, impressed 0, puzzled 0, alarmed 0, answered nothing 2")
 }
 
 // Checks all that's printed from the first sorry on, apart from the belts.
-fn check_sorry(seed: u64, typed: Str, expected: [u8]) {
-  with_game(() => {
-    parts = transcript(seed, typed.split_text(", ").list()).split_text("\n\n").list()
-    start =
-      parts.find_where(part => part.starts_with(`You   "Sorry`) or part.starts_with("There's"))
-    shown = parts[(start else panic("you never said sorry"))..]
-    text = shown.filter(part => not part.starts_with("Last chance:")).join("\n\n")
-    expect_lines(text.lines().map(line => "{line}"), expected)
-  })
+fn check_sorry(seed: u64, lines: [Text], expected: [u8]) {
+  parts = transcript("--seed {seed}", lines).split_text("\n\n").list()
+  start = parts.find_where(part => part.starts_with(`You   "Sorry`) or part.starts_with("There's"))
+  shown = parts[(start else panic("you never said sorry"))..]
+  text = shown.filter(part => not part.starts_with("Last chance:")).join("\n\n")
+  expect_lines(text.lines().map(line => "{line}"), expected)
 }
 
 const karaoke_evening: [u8] = embed "golden/sorry/karaoke.txt"
 
 test "only twice can be taken back from prison, and given to karaoke" with scenarios {
-  typed = "only twice, sorry, leave"
-  check_sorry(1837, typed, karaoke_evening)
+  lines: List<Text> = ["only twice", "sorry", "leave"]
+  check_sorry(1837, lines, karaoke_evening)
 }
 
 const fits_nothing_evening: [u8] = embed "golden/sorry/fits_nothing.txt"
 
 test "a remark that's taken back and fits no earlier question answers nothing" with scenarios {
-  typed = "my getaway driver, sorry, leave"
-  check_sorry(210, typed, fits_nothing_evening)
+  lines: List<Text> = ["my getaway driver", "sorry", "leave"]
+  check_sorry(210, lines, fits_nothing_evening)
+}
+
+fn check_tried(options: Str, lines: [Text], tried: Str) {
+  expect transcript(options, lines)
+    .contains("\n      She tries it against {tried}. It fits nothing.\n")
 }
 
 test "the narrator says which questions she tried a remark against" with scenarios {
-  with_game(() => {
-    (seed, typed, tried) = each(
-      (1837, "only twice, sorry, sorry", "every earlier open question"),
-      (111, "half a ton of caviar", "every open question"),
-      (111, "sorry, half a ton of caviar", "every open question"),
-    )
-
-    text = transcript(u64(seed), typed.split_text(", ").list())
-    expect text.contains("\n      She tries it against {tried}. It fits nothing.\n")
-  })
+  check_tried("--seed 1837", ["only twice", "sorry", "sorry"], "every earlier open question")
+  check_tried("--seed 111", ["half a ton of caviar"], "every open question")
+  check_tried("--seed 111", ["sorry", "half a ton of caviar"], "every open question")
 }
 
 const twice_evening: [u8] = embed "golden/sorry/twice.txt"
 
 test "the new answer can be taken back too, so that the remark goes further back" with scenarios {
-  typed = "wait, more times than anyone in wales, sorry, sorry, leave"
-  check_sorry(634, typed, twice_evening)
+  lines: List<Text> = ["wait", "more times than anyone in wales", "sorry", "sorry", "leave"]
+  check_sorry(634, lines, twice_evening)
 }
 
 const reopened_evening: [u8] = embed "golden/sorry/reopened.txt"
 
 test "a later remark can answer the reopened question" with scenarios {
-  typed = "in the bath, my uncle keith, sorry, a champion racehorse, leave"
-  check_sorry(1167, typed, reopened_evening)
+  lines: List<Text> = ["in the bath", "my uncle keith", "sorry", "a champion racehorse", "leave"]
+  check_sorry(1167, lines, reopened_evening)
 }
 
 const new_topic_evening: [u8] = embed "golden/sorry/new_topic.txt"
 
 test "a new topic stays open when the answer before it is taken back" with scenarios {
-  typed = "my mother, an extremely angry goose, in the garden shed, because i needed an alibi, "
-    + "sorry, leave"
-  check_sorry(135, typed, new_topic_evening)
+  lines: List<Text> = [
+    "my mother",
+    "an extremely angry goose",
+    "in the garden shed",
+    "because i needed an alibi",
+    "sorry",
+    "leave",
+  ]
+  check_sorry(135, lines, new_topic_evening)
 }
 
 const refused_evening: [u8] = embed "golden/sorry/refused.txt"
 
 test "sorry has to follow an answer, but lines that take no turn don't come between"
     with scenarios {
-  typed = "sorry, my mother, questions, oops, S, sorry, only twice, salmon nigiri, sorry, leave"
-  check_sorry(7, typed, refused_evening)
+  lines: List<Text> = [
+    "sorry", "my mother", "questions", "oops", "S", "sorry", "only twice", "salmon nigiri", "sorry",
+    "leave",
+  ]
+  check_sorry(7, lines, refused_evening)
 }
 
 const three_times_evening: [u8] = embed "golden/sorry/three_times.txt"
 
 test "she believes sorry only three times" with scenarios {
-  typed = "a hot-water bottle, sorry, in the bath, sorry, in a tunnel under the bank, sorry, "
-    + "my mother, sorry, wait, sorry, leave"
-  check_sorry(3, typed, three_times_evening)
+  lines: List<Text> = [
+    "a hot-water bottle",
+    "sorry",
+    "in the bath",
+    "sorry",
+    "in a tunnel under the bank",
+    "sorry",
+    "my mother",
+    "sorry",
+    "wait",
+    "sorry",
+    "leave",
+  ]
+  check_sorry(3, lines, three_times_evening)
 }
 
 const last_turn_evening: [u8] = embed "golden/sorry/last_turn.txt"
 
 test "sorry on the last turn can save the second date, and she asks nothing more" with scenarios {
-  typed = "for the good of the nation, wait, just the once, in the garden shed, in the bath, "
-    + "a chandelier, for forty days and forty nights, wait, at a picnic, wait, wait, wait, wait, "
-    + "at my nan's, for love, wait, wait, wait, an extremely angry goose, sorry"
-  check_sorry(28, typed, last_turn_evening)
+  lines: List<Text> = [
+    "for the good of the nation",
+    "wait",
+    "just the once",
+    "in the garden shed",
+    "in the bath",
+    "a chandelier",
+    "for forty days and forty nights",
+    "wait",
+    "at a picnic",
+    "wait",
+    "wait",
+    "wait",
+    "wait",
+    "at my nan's",
+    "for love",
+    "wait",
+    "wait",
+    "wait",
+    "an extremely angry goose",
+    "sorry",
+  ]
+  check_sorry(28, lines, last_turn_evening)
 }
 
 test "each line is answered before the next is typed" with scenarios {
@@ -460,43 +454,40 @@ test "each line is answered before the next is typed" with scenarios {
 }
 
 test "a remark that waits its turn means something else" with scenarios {
-  with_game(() => {
-    expect transcript(7, ["", "only twice"]).contains("Nora  They have been to prison only twice.")
+  expect transcript("--seed 7", ["", "only twice"])
+    .contains("Nora  They have been to prison only twice.")
 
-    dancing = ["", "during the eclipse", "to make my dad proud", "until the police came"]
-    expect transcript(7, dancing + ["salmon nigiri", "cucumber roll", "only twice"])
-      .contains("Nora is charmed. You have been asked to leave a dance floor only\n      twice.")
-  })
+  dancing: List<Text> = ["", "during the eclipse", "to make my dad proud", "until the police came"]
+  expect transcript("--seed 7", dancing + ["salmon nigiri", "cucumber roll", "only twice"])
+    .contains("Nora is charmed. You have been asked to leave a dance floor only\n      twice.")
 }
 
 test "old questions drop off the screen, but can be listed" with scenarios {
-  with_game(() => {
-    screens =
-      transcript(7, ["", "", "", "questions"]).split_text("Still open, latest first:").list()
-    [.., shown, listed] = screens else panic("too few")
-    expect shown.count("  - ") == 4 and shown.contains("and 1 from earlier")
-    expect not shown.contains("you sold?")
-    expect listed.count("  - ") == 5 and listed.contains("you sold?")
-    expect listed.lines()[..5] == shown.lines()[..5]
-  })
+  screens =
+    transcript("--seed 7", ["", "", "", "questions"]).split_text("Still open, latest first:").list()
+  [.., shown, listed] = screens else panic("too few")
+  expect shown.count("  - ") == 4 and shown.contains("and 1 from earlier")
+  expect not shown.contains("you sold?")
+  expect listed.count("  - ") == 5 and listed.contains("you sold?")
+  expect listed.lines()[..5] == shown.lines()[..5]
 }
 
 test "she runs out of questions if you never speak" with scenarios {
-  with_game(() => {
-    expect transcript(7, List.filled(20, "wait")).count("there's nothing on the back") == 7
-  })
+  expect transcript("--seed 7", List.filled(20, "wait")).count("there's nothing on the back") == 7
 }
 
 test "leaving is the same as the end of the input, and she still writes" with scenarios {
-  with_game(() => {
-    expect transcript(1, ["4", "leave", "1"]) == transcript(1, ["4"])
-    expect transcript(1, ["leave"]).contains("Bea   did you even use the list\n")
-  })
+  expect transcript("--seed 1", ["4", "leave", "1"]) == transcript("--seed 1", ["4"])
+  expect transcript("--seed 1", ["leave"]).contains("Bea   did you even use the list\n")
 }
 
 fn options_to_replay(text: Str) -> Str {
   (_, some(rest)) = text.cut_text("To have this evening again, use ") else panic("there's no seed")
   rest.cut('.').0
+}
+
+fn seed_to_replay(text: Str) -> u64 {
+  options_to_replay(text).trim_prefix("--seed ").cut(' ').0.to_u64() else panic("it isn't a number")
 }
 
 // Returns what the same evening prints when it's the game that picks the seed.
@@ -506,11 +497,9 @@ fn with_last_line_early(text: Str) -> Text {
 }
 
 test "an evening can be played again from the seed that it prints" with scenarios {
-  with_game(() => {
-    first = run_command("", input: "1\n4\n").stdout
-    seed = options_to_replay(first).trim_prefix("--seed ").to_u64() else panic("no seed")
-    expect with_last_line_early(transcript(seed, ["1", "4"])) == first
-  })
+  first = transcript("", ["1", "4"])
+  seed = seed_to_replay(first)
+  expect with_last_line_early(transcript("--seed {seed}", ["1", "4"])) == first
 }
 
 test "a random evening that's cut off by Ctrl-C has already told you its seed" with scenarios {
@@ -529,14 +518,17 @@ type Cut = interrupt | hang_up | kill
 
 test "a random evening can be had again, however and whenever it's cut off" (
   length: Length,
-  keys: [Key; 9],
+  moves: [Move; 9],
   turns: Turns,
   cut: Cut,
   has_terminal: Bool,
 ) with scenarios {
+  var lines = List<Text>(), seen = ""
   with_game(() => {
-    lines = keys.first_items(turns).map(key => key.line)
     game = start_command("--turns {length}", has_piped_output: true, has_terminal: has_terminal)
+    expect becomes_true(1s, () => game.stdout().contains("Coming round:"))
+
+    lines = lines_for(playable(seed_to_replay(game.stdout()), moves.first_items(turns), length))
     for line in lines { game.type_text("{line}\n") }
     expect becomes_true(1s, () => game.stdout().count("Coming round:") == lines.size + 1)
     game.signal(match cut {
@@ -546,11 +538,12 @@ test "a random evening can be had again, however and whenever it's cut off" (
     })
 
     expect game.wait_for_exit(1s) is not none
-
-    // You saw what those options print, up to where you'd leave, and its last line at the start.
-    again = transcript_with(options_to_replay(game.stdout()), lines)
-    expect game.stdout() == with_last_line_early(again).cut_text("You stand up").0
+    seen = game.stdout()
   })
+
+  // You saw what those options print, up to where you'd leave, and its last line at the start.
+  again = transcript(options_to_replay(seen), lines)
+  expect seen == with_last_line_early(again).cut_text("You stand up").0
 }
 
 test "a bad option is refused" with scenarios {
@@ -561,146 +554,142 @@ test "a bad option is refused" with scenarios {
 }
 
 test "a date lasts as long as you ask, and the clock starts at 7:30" with scenarios {
-  with_game(() => {
-    (length, last_clock) = each((10, "8:15"), (19, "9:00"), (21, "9:10"), (60, "12:25"))
-    text = transcript_with("--seed 7 --turns {length}", List.filled(70, "4"))
-    shown = screens(text)
-    expect shown.size == length and text.count("The belt stops.") == 1
-    expect shown[0].heading == "7:30, {length} turns left"
-    expect shown[length - 1].heading == "{last_clock}, 1 turn left"
-    expect text.ends_with("\nTo have this evening again, use --seed 7 --turns {length}.\n")
-  })
+  (length, last_clock) = each((10, "8:15"), (19, "9:00"), (21, "9:10"), (60, "12:25"))
+  text = transcript("--seed 7 --turns {length}", List.filled(70, "4"))
+  shown = screens(text)
+  expect shown.size == length and text.count("The belt stops.") == 1
+  expect shown[0].heading == "7:30, {length} turns left"
+  expect shown[length - 1].heading == "{last_clock}, 1 turn left"
+  expect text.ends_with("\nTo have this evening again, use --seed 7 --turns {length}.\n")
 }
 
 // Checks all that's printed from this clock time on, apart from the open questions and the belts.
-fn check_date(options: Str, typed: Str, clock: Str, expected: [u8]) {
-  with_game(() => {
-    parts = transcript_with(options, typed.words().list()).split_text("\n\n").list()
-    start = parts.find_where(part => part.starts_with("== {clock},")) else panic("it ended early")
-    text = parts[start..]
-      .filter(part => not part.starts_with("Last chance:"))
-      .map(part => part.cut_text("\nStill open").0)
-      .join("\n\n")
-    expect_lines(text.lines().map(line => "{line}"), expected)
-  })
+fn check_date(options: Str, lines: [Text], clock: Str, expected: [u8]) {
+  parts = transcript(options, lines).split_text("\n\n").list()
+  start = parts.find_where(part => part.starts_with("== {clock},")) else panic("it ended early")
+  text = parts[start..]
+    .filter(part => not part.starts_with("Last chance:"))
+    .map(part => part.cut_text("\nStill open").0)
+    .join("\n\n")
+  expect_lines(text.lines().map(line => "{line}"), expected)
 }
 
 const quick_bite_evening: [u8] = embed "golden/turns/quick_bite.txt"
 
 test "ten turns are enough for a second date" with scenarios {
-  typed = "2 1 4 1 wait wait 4 1 1 2"
-  check_date("--seed 42 --turns 10", typed, "7:30", quick_bite_evening)
+  lines: List<Text> = ["2", "1", "4", "1", "wait", "wait", "4", "1", "1", "2"]
+  check_date("--seed 42 --turns 10", lines, "7:30", quick_bite_evening)
 }
 
 const short_sorry_evening: [u8] = embed "golden/turns/short_sorry.txt"
 
 test "sorry on the last turn of a short date, and she asks nothing more" with scenarios {
-  typed = "1 wait wait wait 6 6 1 3 1 sorry"
-  check_date("--turns 10 --seed 303", typed, "7:30", short_sorry_evening)
+  lines: List<Text> = ["1", "wait", "wait", "wait", "6", "6", "1", "3", "1", "sorry"]
+  check_date("--turns 10 --seed 303", lines, "7:30", short_sorry_evening)
 }
 
 // Checks her closing line, the banner and the tally.
-fn check_verdict(options: Str, typed: Str, closing: Str, banner: Str, tally: Str) {
-  with_game(() => {
-    text = transcript_with(options, typed.words().list())
-    [.., last_words, _, result, _] = text.split_text("\n\n").list() else panic("she wrote nothing")
-    expect unwrapped(last_words) == closing
-    expect result.starts_with("== {banner} ==") and result.ends_with("=\n{tally}")
-  })
+fn check_verdict(options: Str, lines: [Text], closing: Str, banner: Str, tally: Str) {
+  text = transcript(options, lines)
+  [.., last_words, _, result, _] = text.split_text("\n\n").list() else panic("she wrote nothing")
+  expect unwrapped(last_words) == closing
+  expect result.starts_with("== {banner} ==") and result.ends_with("=\n{tally}")
+}
+
+fn check_win(options: Str, lines: [Text], tally: Str) {
+  closing = "I've missed my stop and I don't care. I'm asking them out for Thursday."
+  check_verdict(options, lines, closing, "There will be a second date", tally)
+}
+
+fn check_near_miss(options: Str, lines: [Text], tally: Str) {
+  closing = "I nearly asked them out again. I had my mouth open. Then the bus came."
+  check_verdict(options, lines, closing, "No second date", tally)
 }
 
 test "a short date is won with as many points as it has turns" with scenarios {
-  (options, typed, tally) = each(
-    (
-      "--seed 4 --turns 10",
-      "wait 3 3 3 wait 1 5 2 1 2",
-      "charmed 5, impressed 2, puzzled 0, alarmed 0, answered nothing 1",
-    ),
-    (
-      "--seed 28 --turns 10",
-      "2 wait 5 6 3 3 4 wait 6 wait",
-      "charmed 4, impressed 1, puzzled 2, alarmed 0, answered nothing 0",
-    ),
-    (
-      "--seed 213 --turns 13",
-      "wait 4 6 wait 6 5 2 2 5 wait 5 wait 5",
-      "charmed 6, impressed 2, puzzled 0, alarmed 1, answered nothing 0",
-    ),
+  check_win(
+    "--seed 4 --turns 10",
+    ["wait", "3", "3", "3", "wait", "1", "5", "2", "1", "2"],
+    "charmed 5, impressed 2, puzzled 0, alarmed 0, answered nothing 1",
   )
-
-  closing = "I've missed my stop and I don't care. I'm asking them out for Thursday."
-  check_verdict(options, typed, closing, "There will be a second date", tally)
+  check_win(
+    "--seed 28 --turns 10",
+    ["2", "wait", "5", "6", "3", "3", "4", "wait", "6", "wait"],
+    "charmed 4, impressed 1, puzzled 2, alarmed 0, answered nothing 0",
+  )
+  check_win(
+    "--seed 213 --turns 13",
+    ["wait", "4", "6", "wait", "6", "5", "2", "2", "5", "wait", "5", "wait", "5"],
+    "charmed 6, impressed 2, puzzled 0, alarmed 1, answered nothing 0",
+  )
 }
 
 test "a point fewer loses it, and leaving early doesn't make a date short" with scenarios {
-  (options, typed, tally) = each(
-    (
-      "--seed 123 --turns 10",
-      "2 wait wait 4 6 5 1 6 3 5",
-      "charmed 3, impressed 3, puzzled 1, alarmed 1, answered nothing 0",
-    ),
-    (
-      "--seed 309 --turns 13",
-      "wait 6 5 1 6 wait wait 4 3 6 wait wait wait",
-      "charmed 4, impressed 2, puzzled 1, alarmed 0, answered nothing 0",
-    ),
-    (
-      "--seed 411",
-      "wait wait 4 3 wait 6 3 3 2 wait leave",
-      "charmed 2, impressed 4, puzzled 0, alarmed 0, answered nothing 0",
-    ),
+  check_near_miss(
+    "--seed 123 --turns 10",
+    ["2", "wait", "wait", "4", "6", "5", "1", "6", "3", "5"],
+    "charmed 3, impressed 3, puzzled 1, alarmed 1, answered nothing 0",
   )
-
-  closing = "I nearly asked them out again. I had my mouth open. Then the bus came."
-  check_verdict(options, typed, closing, "No second date", tally)
+  check_near_miss(
+    "--seed 309 --turns 13",
+    ["wait", "6", "5", "1", "6", "wait", "wait", "4", "3", "6", "wait", "wait", "wait"],
+    "charmed 4, impressed 2, puzzled 1, alarmed 0, answered nothing 0",
+  )
+  check_near_miss(
+    "--seed 411",
+    ["wait", "wait", "4", "3", "wait", "6", "3", "3", "2", "wait", "leave"],
+    "charmed 2, impressed 4, puzzled 0, alarmed 0, answered nothing 0",
+  )
 }
 
 const thirty_evening: [u8] = embed "golden/turns/thirty.txt"
 
 test "a longer date goes on past 9:05, and still has only three sorries" with scenarios {
-  typed = "2 wait 4 sorry 5 6 5 5 3 3 sorry 1 5 3 3 3 3 2 2 3 sorry 6 6 6 3 sorry 3 1 3 2 4"
-  check_date("--seed 500 --turns 30", typed, "9:05", thirty_evening)
+  lines: List<Text> = [
+    "2", "wait", "4", "sorry", "5", "6", "5", "5", "3", "3", "sorry", "1", "5", "3", "3", "3", "3",
+    "2", "2", "3", "sorry", "6", "6", "6", "3", "sorry", "3", "1", "3", "2", "4",
+  ]
+  check_date("--seed 500 --turns 30", lines, "9:05", thirty_evening)
 }
 
 const closing_evening: [u8] = embed "golden/turns/closing.txt"
 
 test "the longest date goes on until closing" with scenarios {
-  typed = "wait 3 6 2 6 wait wait 4 2 3 5 3 5 2 wait 5 wait 6 4 6 2 wait wait 4 1 2 wait wait 2 "
-    + "2 5 wait 4 5 3 wait wait 4 6 2 6 wait wait 6 3 2 wait wait wait wait wait wait wait "
-    + "wait wait wait wait wait wait wait"
-  check_date("--seed 906 --turns 60", typed, "11:15", closing_evening)
+  lines: List<Text> = [
+    "wait", "3", "6", "2", "6", "wait", "wait", "4", "2", "3", "5", "3", "5", "2", "wait", "5",
+    "wait", "6", "4", "6", "2", "wait", "wait", "4", "1", "2", "wait", "wait", "2", "2", "5",
+    "wait", "4", "5", "3", "wait", "wait", "4", "6", "2", "6", "wait", "wait", "6", "3", "2",
+    "wait", "wait", "wait", "wait", "wait", "wait", "wait", "wait", "wait", "wait", "wait", "wait",
+    "wait", "wait",
+  ]
+  check_date("--seed 906 --turns 60", lines, "11:15", closing_evening)
 }
 
 test "you can answer all 56 questions, and the date goes on with none open" with scenarios {
-  with_game(() => {
-    keys = "2w3261511512143163612662614245326143222154521354213256632" + "1w2"
-    text = transcript_with(
-      "--seed 0 --turns 60",
-      keys.bytes.map(key => "{Char(key)}").map(key => key[..]),
-    )
-    shown = screens(text)
-    expect text.count("[Nora is") == 56 and shown.size == 60
-    expect shown[57..].all(screen => screen.questions == [] and screen.hidden == 0)
-    expect unwrapped(text)
-      .contains(`in answer to nothing: "Five times, under various names." I keep`)
-  })
+  lines: List<Text> = [
+    "2", "w", "3", "2", "6", "1", "5", "1", "1", "5", "1", "2", "1", "4", "3", "1", "6", "3", "6",
+    "1", "2", "6", "6", "2", "6", "1", "4", "2", "4", "5", "3", "2", "6", "1", "4", "3", "2", "2",
+    "2", "1", "5", "4", "5", "2", "1", "3", "5", "4", "2", "1", "3", "2", "5", "6", "6", "3", "2",
+    "1", "w", "2",
+  ]
+  text = transcript("--seed 0 --turns 60", lines)
+  shown = screens(text)
+  expect text.count("[Nora is") == 56 and shown.size == 60
+  expect shown[57..].all(screen => screen.questions == [] and screen.hidden == 0)
+  expect unwrapped(text).contains(`in answer to nothing: "Five times, under various names." I keep`)
 }
 
 test "--turns can come before or after --seed, or without it" with scenarios {
-  with_game(() => {
-    first = transcript_with("--turns 30", ["1", "4"])
-    again = options_to_replay(first)
-    seed = again.strip_suffix(" --turns 30") else panic("no length")
-    expect with_last_line_early(transcript_with(again, ["1", "4"])) == first
-    expect with_last_line_early(transcript_with("--turns 30 {seed}", ["1", "4"])) == first
-  })
+  first = transcript("--turns 30", ["1", "4"])
+  again = options_to_replay(first)
+  seed = again.strip_suffix(" --turns 30") else panic("no length")
+  expect with_last_line_early(transcript(again, ["1", "4"])) == first
+  expect with_last_line_early(transcript("--turns 30 {seed}", ["1", "4"])) == first
 }
 
-test "--turns 20 is the same as leaving it out" (seed: u64, keys: [Key; 22]) with scenarios {
-  with_game(() => {
-    lines = keys.map(key => key.line)
-    expect transcript_with("--seed {seed} --turns 20", lines) == transcript(seed, lines)
-  })
+test "--turns 20 is the same as leaving it out" (seed: u64, moves: [Move; 22]) with scenarios {
+  lines = lines_for(playable(seed, moves, 22))
+  expect transcript("--seed {seed} --turns 20", lines) == transcript("--seed {seed}", lines)
 }
 
 test "any other length, or a missing one, is refused before the date begins" with scenarios {
@@ -714,10 +703,10 @@ test "any other length, or a missing one, is refused before the date begins" wit
 }
 
 test "if an option is given twice, only the last one is checked and counts" with scenarios {
+  earlier = each("--turns 12", "--turns 5", "--turns x", "--seed 3", "--seed x")
+  expect transcript("{earlier} --seed 7 --turns 30", ["1"])
+    == transcript("--seed 7 --turns 30", ["1"])
   with_game(() => {
-    earlier = each("--turns 12", "--turns 5", "--turns x", "--seed 3", "--seed x")
-    expect transcript_with("{earlier} --seed 7 --turns 30", ["1"])
-      == transcript_with("--seed 7 --turns 30", ["1"])
     expect run_command("--seed 7 --turns 30 {each("--turns 5", "--seed x")}").exit_code == 2
   })
 }
