@@ -322,27 +322,27 @@ test "an object doesn't answer who, nor a plain time where" with scenarios {
   expect text.contains("charmed 0, impressed 0, puzzled 0, alarmed 0, answered nothing 2")
 }
 
-// Checks all that's printed from the first sorry on, apart from the belts.
-fn check_sorry(seed: u64, lines: [Text], expected: [u8]) {
-  parts = transcript("--seed {seed}", lines).split_text("\n\n").list()
-  start = parts.find_where(part => part.starts_with(`You   "Sorry`) or part.starts_with("There's"))
-  shown = parts[(start else panic("you never said sorry"))..]
-  text = shown.filter(part => not part.starts_with("Last chance:")).join("\n\n")
-  expect_lines(text.lines().map(line => "{line}"), expected)
-}
+const recorded_evenings = embed "golden/evenings/"
 
-const karaoke_evening: [u8] = embed "golden/sorry/karaoke.txt"
+// Checks the transcript against its file in golden/evenings/, which leaves out the belts. A file
+// may skip the start of the evening, and then has all that's printed from its own first line on.
+fn check_recorded(file: Str, options: Str, lines: [Text]) {
+  (_, recorded) = recorded_evenings.first_where(((name, _)) => name == file) else panic("no file")
+  text = transcript(options, lines)
+    .split_text("\n\n")
+    .filter(part => not part.starts_with("Last chance:"))
+    .join("\n\n")
+  printed = text.lines().map(line => "{line}")
+  start = printed.find_where(line => line.bytes == recorded.cut('\n').0) else panic("it differs")
+  expect_lines(printed[start..], recorded)
+}
 
 test "only twice can be taken back from prison, and given to karaoke" with scenarios {
-  lines: List<Text> = ["only twice", "sorry", "leave"]
-  check_sorry(1837, lines, karaoke_evening)
+  check_recorded("karaoke.txt", "--seed 1837", ["only twice", "sorry", "leave"])
 }
 
-const fits_nothing_evening: [u8] = embed "golden/sorry/fits_nothing.txt"
-
 test "a remark that's taken back and fits no earlier question answers nothing" with scenarios {
-  lines: List<Text> = ["my getaway driver", "sorry", "leave"]
-  check_sorry(210, lines, fits_nothing_evening)
+  check_recorded("fits_nothing.txt", "--seed 210", ["my getaway driver", "sorry", "leave"])
 }
 
 fn check_tried(options: Str, lines: [Text], tried: Str) {
@@ -356,21 +356,15 @@ test "the narrator says which questions she tried a remark against" with scenari
   check_tried("--seed 111", ["sorry", "half a ton of caviar"], "every open question")
 }
 
-const twice_evening: [u8] = embed "golden/sorry/twice.txt"
-
 test "the new answer can be taken back too, so that the remark goes further back" with scenarios {
   lines: List<Text> = ["wait", "more times than anyone in wales", "sorry", "sorry", "leave"]
-  check_sorry(634, lines, twice_evening)
+  check_recorded("twice.txt", "--seed 634", lines)
 }
-
-const reopened_evening: [u8] = embed "golden/sorry/reopened.txt"
 
 test "a later remark can answer the reopened question" with scenarios {
   lines: List<Text> = ["in the bath", "my uncle keith", "sorry", "a champion racehorse", "leave"]
-  check_sorry(1167, lines, reopened_evening)
+  check_recorded("reopened.txt", "--seed 1167", lines)
 }
-
-const new_topic_evening: [u8] = embed "golden/sorry/new_topic.txt"
 
 test "a new topic stays open when the answer before it is taken back" with scenarios {
   lines: List<Text> = [
@@ -381,10 +375,8 @@ test "a new topic stays open when the answer before it is taken back" with scena
     "sorry",
     "leave",
   ]
-  check_sorry(135, lines, new_topic_evening)
+  check_recorded("new_topic.txt", "--seed 135", lines)
 }
-
-const refused_evening: [u8] = embed "golden/sorry/refused.txt"
 
 test "sorry has to follow an answer, but lines that take no turn don't come between"
     with scenarios {
@@ -392,10 +384,8 @@ test "sorry has to follow an answer, but lines that take no turn don't come betw
     "sorry", "my mother", "questions", "oops", "S", "sorry", "only twice", "salmon nigiri", "sorry",
     "leave",
   ]
-  check_sorry(7, lines, refused_evening)
+  check_recorded("refused.txt", "--seed 7", lines)
 }
-
-const three_times_evening: [u8] = embed "golden/sorry/three_times.txt"
 
 test "she believes sorry only three times" with scenarios {
   lines: List<Text> = [
@@ -411,10 +401,8 @@ test "she believes sorry only three times" with scenarios {
     "sorry",
     "leave",
   ]
-  check_sorry(3, lines, three_times_evening)
+  check_recorded("three_times.txt", "--seed 3", lines)
 }
-
-const last_turn_evening: [u8] = embed "golden/sorry/last_turn.txt"
 
 test "sorry on the last turn can save the second date, and she asks nothing more" with scenarios {
   lines: List<Text> = [
@@ -439,7 +427,7 @@ test "sorry on the last turn can save the second date, and she asks nothing more
     "an extremely angry goose",
     "sorry",
   ]
-  check_sorry(28, lines, last_turn_evening)
+  check_recorded("last_turn.txt", "--seed 28", lines)
 }
 
 test "each line is answered before the next is typed" with scenarios {
@@ -563,29 +551,14 @@ test "a date lasts as long as you ask, and the clock starts at 7:30" with scenar
   expect text.ends_with("\nTo have this evening again, use --seed 7 --turns {length}.\n")
 }
 
-// Checks all that's printed from this clock time on, apart from the open questions and the belts.
-fn check_date(options: Str, lines: [Text], clock: Str, expected: [u8]) {
-  parts = transcript(options, lines).split_text("\n\n").list()
-  start = parts.find_where(part => part.starts_with("== {clock},")) else panic("it ended early")
-  text = parts[start..]
-    .filter(part => not part.starts_with("Last chance:"))
-    .map(part => part.cut_text("\nStill open").0)
-    .join("\n\n")
-  expect_lines(text.lines().map(line => "{line}"), expected)
-}
-
-const quick_bite_evening: [u8] = embed "golden/turns/quick_bite.txt"
-
 test "ten turns are enough for a second date" with scenarios {
   lines: List<Text> = ["2", "1", "4", "1", "wait", "wait", "4", "1", "1", "2"]
-  check_date("--seed 42 --turns 10", lines, "7:30", quick_bite_evening)
+  check_recorded("quick_bite.txt", "--seed 42 --turns 10", lines)
 }
-
-const short_sorry_evening: [u8] = embed "golden/turns/short_sorry.txt"
 
 test "sorry on the last turn of a short date, and she asks nothing more" with scenarios {
   lines: List<Text> = ["1", "wait", "wait", "wait", "6", "6", "1", "3", "1", "sorry"]
-  check_date("--turns 10 --seed 303", lines, "7:30", short_sorry_evening)
+  check_recorded("short_sorry.txt", "--turns 10 --seed 303", lines)
 }
 
 // Checks her closing line, the banner and the tally.
@@ -642,17 +615,13 @@ test "a point fewer loses it, and leaving early doesn't make a date short" with 
   )
 }
 
-const thirty_evening: [u8] = embed "golden/turns/thirty.txt"
-
 test "a longer date goes on past 9:05, and still has only three sorries" with scenarios {
   lines: List<Text> = [
     "2", "wait", "4", "sorry", "5", "6", "5", "5", "3", "3", "sorry", "1", "5", "3", "3", "3", "3",
     "2", "2", "3", "sorry", "6", "6", "6", "3", "sorry", "3", "1", "3", "2", "4",
   ]
-  check_date("--seed 500 --turns 30", lines, "9:05", thirty_evening)
+  check_recorded("thirty.txt", "--seed 500 --turns 30", lines)
 }
-
-const closing_evening: [u8] = embed "golden/turns/closing.txt"
 
 test "the longest date goes on until closing" with scenarios {
   lines: List<Text> = [
@@ -662,7 +631,7 @@ test "the longest date goes on until closing" with scenarios {
     "wait", "wait", "wait", "wait", "wait", "wait", "wait", "wait", "wait", "wait", "wait", "wait",
     "wait", "wait",
   ]
-  check_date("--seed 906 --turns 60", lines, "11:15", closing_evening)
+  check_recorded("closing.txt", "--seed 906 --turns 60", lines)
 }
 
 test "you can answer all 56 questions, and the date goes on with none open" with scenarios {

@@ -1,4 +1,7 @@
 == 7:30, 10 turns left =======================================================
+Still open, latest first:
+  - Who do you live with?
+  - What was the last thing you put in the oven?
 
 You   "A chandelier."
       It takes her a moment. You must mean: What was the last thing you put in
@@ -10,21 +13,39 @@ Nora  "A chandelier! Mine barely takes a pizza."
 Nora  "How long did you bake the chandelier?"
 
 == 7:35, 9 turns left ========================================================
+Still open, latest first:
+  - How long did you bake the chandelier?
+  - Who do you live with?
 
       You open your mouth, and then use it to breathe.
 Nora  "Sorry. Next one. Where were you, the day you got that little scar?"
 
 == 7:40, 8 turns left ========================================================
+Still open, latest first:
+  - Where were you, the day you got that little scar?
+  - How long did you bake the chandelier?
+  - Who do you live with?
 
       You say nothing. The belt squeaks.
 Nora  "She's underlined this one. When did you last dance?"
 
 == 7:45, 7 turns left ========================================================
+Still open, latest first:
+  - When did you last dance?
+  - Where were you, the day you got that little scar?
+  - How long did you bake the chandelier?
+  - Who do you live with?
 
       Somewhere, a rice cooker finishes.
 Nora  "Um. What else. Why have you kept your coat on?"
 
 == 7:50, 6 turns left ========================================================
+Still open, latest first:
+  - Why have you kept your coat on?
+  - When did you last dance?
+  - Where were you, the day you got that little scar?
+  - How long did you bake the chandelier?
+    and 1 from earlier
 
 You   "To make my dad proud."
 Nora  "To make your dad proud. Oh. Keep it on, then. It's a nice coat."
@@ -33,6 +54,12 @@ Nora  "To make your dad proud. Oh. Keep it on, then. It's a nice coat."
 Nora  "What have you got under that coat?"
 
 == 7:55, 5 turns left ========================================================
+Still open, latest first:
+  - What have you got under that coat?
+  - When did you last dance?
+  - Where were you, the day you got that little scar?
+  - How long did you bake the chandelier?
+    and 1 from earlier
 
 You   "At the coronation."
       It takes her a moment. You must mean: When did you last dance?
@@ -42,6 +69,12 @@ Nora  "At the coronation! I think I saw you on the news."
 Nora  "Why were you dancing at the coronation?"
 
 == 8:00, 4 turns left ========================================================
+Still open, latest first:
+  - Why were you dancing at the coronation?
+  - What have you got under that coat?
+  - Where were you, the day you got that little scar?
+  - How long did you bake the chandelier?
+    and 1 from earlier
 
 You   "Behind the bins."
       It takes her a moment. You must mean: Where were you, the day you got
@@ -52,6 +85,12 @@ Nora  "Behind the bins. I'm a bit ashamed of how much I like that."
 Nora  "Who gave you the scar?"
 
 == 8:05, 3 turns left ========================================================
+Still open, latest first:
+  - Who gave you the scar?
+  - Why were you dancing at the coronation?
+  - What have you got under that coat?
+  - How long did you bake the chandelier?
+    and 1 from earlier
 
 You   "My parole officer."
 Nora  "Your parole officer? You poor thing. You never stood a chance."
@@ -60,6 +99,12 @@ Nora  "Your parole officer? You poor thing. You never stood a chance."
 Nora  "What did you fight off your parole officer with?"
 
 == 8:10, 2 turns left ========================================================
+Still open, latest first:
+  - What did you fight off your parole officer with?
+  - Why were you dancing at the coronation?
+  - What have you got under that coat?
+  - How long did you bake the chandelier?
+    and 1 from earlier
 
 You   "Half a ton of caviar."
 Nora  "You just had half a ton of caviar to hand."
@@ -68,6 +113,12 @@ Nora  "You just had half a ton of caviar to hand."
 Nora  "When did you make peace with your parole officer?"
 
 == 8:15, 1 turn left =========================================================
+Still open, latest first:
+  - When did you make peace with your parole officer?
+  - Why were you dancing at the coronation?
+  - What have you got under that coat?
+  - How long did you bake the chandelier?
+    and 1 from earlier
 
 You   "Sorry, no. I was answering something else."
 Nora  "Oh. I did wonder."

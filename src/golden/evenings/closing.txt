@@ -1,4 +1,10 @@
 == 11:15, 15 turns left ======================================================
+Still open, latest first:
+  - What have you got under that coat?
+  - How many times did you nearly go home, before I came?
+  - Where do you go to hide from your getaway driver?
+  - How many times have you been stopped at customs?
+    and 5 from earlier
 
 You   "An archbishop."
 Nora  "An archbishop! That coat's very well cut. You'd never know."
@@ -7,71 +13,155 @@ Nora  "An archbishop! That coat's very well cut. You'd never know."
 Nora  "Where did you get the archbishop?"
 
 == 11:20, 14 turns left ======================================================
+Still open, latest first:
+  - Where did you get the archbishop?
+  - How many times did you nearly go home, before I came?
+  - Where do you go to hide from your getaway driver?
+  - How many times have you been stopped at customs?
+    and 5 from earlier
 
       Somewhere, a rice cooker finishes.
       She turns the list over, but there's nothing on the back.
 
 == 11:25, 13 turns left ======================================================
+Still open, latest first:
+  - Where did you get the archbishop?
+  - How many times did you nearly go home, before I came?
+  - Where do you go to hide from your getaway driver?
+  - How many times have you been stopped at customs?
+    and 5 from earlier
 
       You drink from your cup, which has been empty for some time.
       She turns the list over, but there's nothing on the back.
 
 == 11:30, 12 turns left ======================================================
+Still open, latest first:
+  - Where did you get the archbishop?
+  - How many times did you nearly go home, before I came?
+  - Where do you go to hide from your getaway driver?
+  - How many times have you been stopped at customs?
+    and 5 from earlier
 
       You both watch a melon go by.
       She turns the list over, but there's nothing on the back.
 
 == 11:35, 11 turns left ======================================================
+Still open, latest first:
+  - Where did you get the archbishop?
+  - How many times did you nearly go home, before I came?
+  - Where do you go to hide from your getaway driver?
+  - How many times have you been stopped at customs?
+    and 5 from earlier
 
       You straighten your chopsticks. They were straight.
       She turns the list over, but there's nothing on the back.
 
 == 11:40, 10 turns left ======================================================
+Still open, latest first:
+  - Where did you get the archbishop?
+  - How many times did you nearly go home, before I came?
+  - Where do you go to hide from your getaway driver?
+  - How many times have you been stopped at customs?
+    and 5 from earlier
 
       You both read the label on the soy sauce.
       She turns the list over, but there's nothing on the back.
 
 == 11:45, 9 turns left =======================================================
+Still open, latest first:
+  - Where did you get the archbishop?
+  - How many times did you nearly go home, before I came?
+  - Where do you go to hide from your getaway driver?
+  - How many times have you been stopped at customs?
+    and 5 from earlier
 
       You open your mouth, and then use it to breathe.
       She turns the list over, but there's nothing on the back.
 
 == 11:50, 8 turns left =======================================================
+Still open, latest first:
+  - Where did you get the archbishop?
+  - How many times did you nearly go home, before I came?
+  - Where do you go to hide from your getaway driver?
+  - How many times have you been stopped at customs?
+    and 5 from earlier
 
       You say nothing. The belt squeaks.
       She turns the list over, but there's nothing on the back.
 
 == 11:55, 7 turns left =======================================================
+Still open, latest first:
+  - Where did you get the archbishop?
+  - How many times did you nearly go home, before I came?
+  - Where do you go to hide from your getaway driver?
+  - How many times have you been stopped at customs?
+    and 5 from earlier
 
       Somewhere, a rice cooker finishes.
       She turns the list over, but there's nothing on the back.
 
 == 12:00, 6 turns left =======================================================
+Still open, latest first:
+  - Where did you get the archbishop?
+  - How many times did you nearly go home, before I came?
+  - Where do you go to hide from your getaway driver?
+  - How many times have you been stopped at customs?
+    and 5 from earlier
 
       You drink from your cup, which has been empty for some time.
       She turns the list over, but there's nothing on the back.
 
 == 12:05, 5 turns left =======================================================
+Still open, latest first:
+  - Where did you get the archbishop?
+  - How many times did you nearly go home, before I came?
+  - Where do you go to hide from your getaway driver?
+  - How many times have you been stopped at customs?
+    and 5 from earlier
 
       You both watch a melon go by.
       She turns the list over, but there's nothing on the back.
 
 == 12:10, 4 turns left =======================================================
+Still open, latest first:
+  - Where did you get the archbishop?
+  - How many times did you nearly go home, before I came?
+  - Where do you go to hide from your getaway driver?
+  - How many times have you been stopped at customs?
+    and 5 from earlier
 
       You straighten your chopsticks. They were straight.
       She turns the list over, but there's nothing on the back.
 
 == 12:15, 3 turns left =======================================================
+Still open, latest first:
+  - Where did you get the archbishop?
+  - How many times did you nearly go home, before I came?
+  - Where do you go to hide from your getaway driver?
+  - How many times have you been stopped at customs?
+    and 5 from earlier
 
       You both read the label on the soy sauce.
       She turns the list over, but there's nothing on the back.
 
 == 12:20, 2 turns left =======================================================
+Still open, latest first:
+  - Where did you get the archbishop?
+  - How many times did you nearly go home, before I came?
+  - Where do you go to hide from your getaway driver?
+  - How many times have you been stopped at customs?
+    and 5 from earlier
 
       You open your mouth, and then use it to breathe.
       She turns the list over, but there's nothing on the back.
 
 == 12:25, 1 turn left ========================================================
+Still open, latest first:
+  - Where did you get the archbishop?
+  - How many times did you nearly go home, before I came?
+  - Where do you go to hide from your getaway driver?
+  - How many times have you been stopped at customs?
+    and 5 from earlier
 
       You say nothing. The belt squeaks.
 

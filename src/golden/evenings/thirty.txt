@@ -1,4 +1,10 @@
 == 9:05, 11 turns left =======================================================
+Still open, latest first:
+  - Who gave you the scar?
+  - Who did your ex run off with?
+  - Who did you serve half a ton of caviar to?
+  - Why have you kept your coat on?
+    and 1 from earlier
 
 You   "The Belgian ambassador."
 Nora  "The Belgian ambassador! You should have had it signed."
@@ -7,6 +13,12 @@ Nora  "The Belgian ambassador! You should have had it signed."
 Nora  "What did you fight off the Belgian ambassador with?"
 
 == 9:10, 10 turns left =======================================================
+Still open, latest first:
+  - What did you fight off the Belgian ambassador with?
+  - Who did your ex run off with?
+  - Who did you serve half a ton of caviar to?
+  - Why have you kept your coat on?
+    and 1 from earlier
 
 You   "Sorry, no. I was answering something else."
 Nora  "Oh. I'd rather liked that."
@@ -18,6 +30,12 @@ Nora  "You poor thing. Nobody could compete with the Belgian ambassador."
 Nora  "Can I ask something else? How many times have you been to prison?"
 
 == 9:15, 9 turns left ========================================================
+Still open, latest first:
+  - How many times have you been to prison?
+  - Who gave you the scar?
+  - Who did you serve half a ton of caviar to?
+  - Why have you kept your coat on?
+    and 1 from earlier
 
 You   "My parole officer."
       It takes her a moment. You must mean: Who gave you the scar?
@@ -27,6 +45,12 @@ Nora  "Your parole officer? You poor thing. You never stood a chance."
 Nora  "What did you fight off your parole officer with?"
 
 == 9:20, 8 turns left ========================================================
+Still open, latest first:
+  - What did you fight off your parole officer with?
+  - How many times have you been to prison?
+  - Who did you serve half a ton of caviar to?
+  - Why have you kept your coat on?
+    and 1 from earlier
 
 You   "For love."
       It takes her a moment. You must mean: Why have you kept your coat on?
@@ -36,6 +60,12 @@ Nora  "For love. Oh. Keep it on, then. It's a nice coat."
 Nora  "What have you got under that coat?"
 
 == 9:25, 7 turns left ========================================================
+Still open, latest first:
+  - What have you got under that coat?
+  - What did you fight off your parole officer with?
+  - How many times have you been to prison?
+  - Who did you serve half a ton of caviar to?
+    and 1 from earlier
 
 You   "My uncle Keith."
 Nora  "Your uncle Keith! You came prepared. I brought a spare sock."
@@ -44,6 +74,12 @@ Nora  "Your uncle Keith! You came prepared. I brought a spare sock."
 Nora  "Where did you get your uncle Keith?"
 
 == 9:30, 6 turns left ========================================================
+Still open, latest first:
+  - Where did you get your uncle Keith?
+  - What did you fight off your parole officer with?
+  - How many times have you been to prison?
+  - Who did you serve half a ton of caviar to?
+    and 1 from earlier
 
 You   "Because of the prophecy."
       It takes her a moment. You must mean: Why did you leave your last job?
@@ -53,6 +89,12 @@ Nora  "Because of the prophecy! I hope you put that in the email."
 Nora  "When did you hand in your notice?"
 
 == 9:35, 5 turns left ========================================================
+Still open, latest first:
+  - When did you hand in your notice?
+  - Where did you get your uncle Keith?
+  - What did you fight off your parole officer with?
+  - How many times have you been to prison?
+    and 1 from earlier
 
 She has believed that three times already. This one stands.
 
@@ -65,6 +107,12 @@ Nora  "With a teaspoon? That's the bravest thing I've ever heard."
 Nora  "When did you make peace with your parole officer?"
 
 == 9:40, 4 turns left ========================================================
+Still open, latest first:
+  - When did you make peace with your parole officer?
+  - When did you hand in your notice?
+  - Where did you get your uncle Keith?
+  - How many times have you been to prison?
+    and 1 from earlier
 
 You   "Halfway through the cup final."
 Nora  "Halfway through the cup final! That takes a big person. I'd have sent a
@@ -75,6 +123,12 @@ Nora  "Halfway through the cup final! That takes a big person. I'd have sent a
 Nora  "This one isn't on the list. Where did you spend your last holiday?"
 
 == 9:45, 3 turns left ========================================================
+Still open, latest first:
+  - Where did you spend your last holiday?
+  - When did you hand in your notice?
+  - Where did you get your uncle Keith?
+  - How many times have you been to prison?
+    and 1 from earlier
 
 You   "A man called Knuckles."
       It takes her a moment. You must mean: Who did you serve half a ton of
@@ -86,6 +140,12 @@ Nora  "A man called Knuckles. Good. That'll have sent a message."
 Nora  "Why would you do that to the man called Knuckles?"
 
 == 9:50, 2 turns left ========================================================
+Still open, latest first:
+  - Why would you do that to the man called Knuckles?
+  - Where did you spend your last holiday?
+  - When did you hand in your notice?
+  - Where did you get your uncle Keith?
+    and 1 from earlier
 
 You   "In the garden shed."
       It takes her a moment. You must mean: Where did you spend your last
@@ -96,6 +156,12 @@ Nora  "In the garden shed. No airports. That's my dream, actually."
 Nora  "How long did you stay in the garden shed?"
 
 == 9:55, 1 turn left =========================================================
+Still open, latest first:
+  - How long did you stay in the garden shed?
+  - Why would you do that to the man called Knuckles?
+  - When did you hand in your notice?
+  - Where did you get your uncle Keith?
+    and 1 from earlier
 
 You   "At my trial."
       It takes her a moment. You must mean: When did you hand in your notice?

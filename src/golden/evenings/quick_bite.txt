@@ -1,4 +1,7 @@
 == 7:30, 10 turns left =======================================================
+Still open, latest first:
+  - Why did you leave your last job?
+  - Who do you live with?
 
 You   "For love."
 Nora  "For love. I'd never dare. I've been at the library since work
@@ -8,6 +11,9 @@ Nora  "For love. I'd never dare. I've been at the library since work
 Nora  "When did you hand in your notice?"
 
 == 7:35, 9 turns left ========================================================
+Still open, latest first:
+  - When did you hand in your notice?
+  - Who do you live with?
 
 You   "At Buckingham Palace."
 Nora  "At Buckingham Palace! You do know how to make an exit."
@@ -16,6 +22,9 @@ Nora  "At Buckingham Palace! You do know how to make an exit."
 Nora  "What did you get as a leaving present?"
 
 == 7:40, 8 turns left ========================================================
+Still open, latest first:
+  - What did you get as a leaving present?
+  - Who do you live with?
 
 You   "My mother."
 Nora  "Your mother. They really knew you, didn't they?"
@@ -24,6 +33,9 @@ Nora  "Your mother. They really knew you, didn't they?"
 Nora  "Who has your old job now?"
 
 == 7:45, 7 turns left ========================================================
+Still open, latest first:
+  - Who has your old job now?
+  - Who do you live with?
 
 You   "My getaway driver."
 Nora  "Your getaway driver? I bet they miss you."
@@ -32,17 +44,29 @@ Nora  "Your getaway driver? I bet they miss you."
 Nora  "Sorry. Next one. How many times have you been married?"
 
 == 7:50, 6 turns left ========================================================
+Still open, latest first:
+  - How many times have you been married?
+  - Who do you live with?
 
       You drink from your cup, which has been empty for some time.
 Nora  "She's underlined this one. Where were you, the day you got that little
       scar?"
 
 == 7:55, 5 turns left ========================================================
+Still open, latest first:
+  - Where were you, the day you got that little scar?
+  - How many times have you been married?
+  - Who do you live with?
 
       You both watch a melon go by.
 Nora  "Um. What else. How many times have you done karaoke?"
 
 == 8:00, 4 turns left ========================================================
+Still open, latest first:
+  - How many times have you done karaoke?
+  - Where were you, the day you got that little scar?
+  - How many times have you been married?
+  - Who do you live with?
 
 You   "Five times, under various names."
 Nora  "I hadn't realised that it was regulated."
@@ -52,6 +76,11 @@ Nora  "I hadn't realised that it was regulated."
 Nora  "Who did you sing your last duet with?"
 
 == 8:05, 3 turns left ========================================================
+Still open, latest first:
+  - Who did you sing your last duet with?
+  - Where were you, the day you got that little scar?
+  - How many times have you been married?
+  - Who do you live with?
 
 You   "Once, by accident."
       It takes her a moment. You must mean: How many times have you been
@@ -62,6 +91,11 @@ Nora  "Once, by accident. Well, it shows that you're willing to try."
 Nora  "Where did you last get married?"
 
 == 8:10, 2 turns left ========================================================
+Still open, latest first:
+  - Where did you last get married?
+  - Who did you sing your last duet with?
+  - Where were you, the day you got that little scar?
+  - Who do you live with?
 
 You   "My grandmother."
       It takes her a moment. You must mean: Who did you sing your last duet
@@ -72,6 +106,11 @@ Nora  "Oh, that's lovely. I bet you let your grandmother have the good verse."
 Nora  "How long did you and your grandmother hold the last note?"
 
 == 8:15, 1 turn left =========================================================
+Still open, latest first:
+  - How long did you and your grandmother hold the last note?
+  - Where did you last get married?
+  - Where were you, the day you got that little scar?
+  - Who do you live with?
 
 You   "For about ten minutes."
 Nora  "You must have enormous lungs. Sorry. That was forward."
