@@ -2,15 +2,13 @@
 import server/scenarios { becomes_true, run_command, start_command }
 import ./belt { Position }
 import ./evening { Move }
-import ./helpers {
-  Conveyed, Turns, apologetic_moves, expect_lines, greedy_moves, playable, tactful_moves, unwrapped,
-}
+import ./helpers { Turns, apologetic_moves, expect_lines, greedy_moves, playable, unwrapped }
 import ./player { Player, screens }
 
-fn with_game(scene: fn()) { scenarios.run(main, autostart: false, scene) }
+pub fn with_game(scene: fn()) { scenarios.run(main, autostart: false, scene) }
 
 // Returns what the game prints when it's run with these options, and you type these lines.
-fn transcript(options: Str, lines: [Text]) -> Text {
+pub fn transcript(options: Str, lines: [Text]) -> Text {
   var text = ""
   with_game(() => {
     outcome = run_command(options, input: lines.map(line => "{line}\n").join(""))
@@ -22,7 +20,7 @@ fn transcript(options: Str, lines: [Text]) -> Text {
 }
 
 // Returns the lines that make these moves. Every other turn, a wait is just Enter.
-fn lines_for(moves: [Move]) -> List<Text> {
+pub fn lines_for(moves: [Move]) -> List<Text> {
   List.filled_by(moves.size, turn => match moves[turn] {
     :pick_up(position) => "{position + 1}"
     :wait => if turn % 2 == 0 { "" } else { "wait" }
@@ -92,67 +90,6 @@ test "the first screen" with scenarios {
         "In Monte Carlo."
     """
   expect transcript("--seed 7", []).contains("\n{screen}\n\n")
-}
-
-test "her message is about all that you said, whenever you leave" (
-  seed: u64,
-  moves: [Move; 20],
-  turns: Turns,
-) with scenarios {
-  allowed = playable(seed, moves[..turns])
-  text = transcript("--seed {seed}", lines_for(allowed))
-  shown = screens(text)
-  var evening = Evening(seed), conveyed = Conveyed {}
-  for at, move in allowed {
-    turn = evening.play(move)
-    conveyed.add(turn)
-    if turn.taken_back is some(fact) {
-      expect shown[at].story.contains("[Taken back: {fact.told_to_you()}]")
-    }
-
-    if turn.action is :answered(fact, _) {
-      expect shown[at].story.contains("Nora \"{fact.reply()}\"")
-      expect shown[at].story.contains("[Nora is {fact.mood()}. {fact.told_to_you()}]")
-    }
-  }
-
-  letter = message.exchange(conveyed.statements, conveyed.strays, usual_length)
-  farewell = "To have this evening again, use --seed {seed}.\n"
-  expect text.ends_with("\n\n{letter}\n{farewell}")
-  expect text.contains("The belt stops.") == (turns == 20)
-}
-
-test "her message quotes the remarks that answered nothing" with scenarios {
-  text = unwrapped(transcript("--seed 7", ["for the insurance money", "until the coast was clear"]))
-  expect text.contains(
-    `in answer to nothing: "For the insurance money." "Until the coast was clear." I keep`
-  )
-  expect text.contains("answered nothing 2")
-}
-
-test "tact earns a second date, even if you leave early" with scenarios {
-  moves = tactful_moves(7)
-  expect transcript("--seed 7", lines_for(moves[..each(15, 20)]))
-    .contains("\n== There will be a second date ==")
-  expect transcript("--seed 7", lines_for(moves[..3])).contains("\n== No second date ==")
-}
-
-type ShortLength = Int where 10 <= it <= 15
-
-test "the banner goes by the tally and the date's length, whenever you leave" (
-  seed: u64,
-  length: ShortLength,
-  turns: Turns,
-) with scenarios {
-  lines = lines_for(tactful_moves(seed, length).first_items(turns))
-  text = transcript("--seed {seed} --turns {length}", lines)
-  [.., banner, tally, "", _] = text.lines() else panic("she wrote nothing")
-  [charmed, impressed, _, alarmed, strays] =
-    tally.words().filter_map(word => word.trim_suffix(",").to_int()) else panic("there are five")
-
-  points = 2 * charmed + 2 * impressed - 3 * alarmed - strays
-  is_won = points >= 14 or points >= length
-  expect banner.starts_with(if is_won { "== There will be a second" } else { "== No second" })
 }
 
 test "a line that isn't a move costs no turn" with scenarios {
@@ -326,7 +263,7 @@ const recorded_evenings = embed "golden/evenings/"
 
 // Checks the transcript against its file in golden/evenings/, which leaves out the belts. A file
 // may skip the start of the evening, and then has all that's printed from its own first line on.
-fn check_recorded(file: Str, options: Str, lines: [Text]) {
+pub fn check_recorded(file: Str, options: Str, lines: [Text]) {
   (_, recorded) = recorded_evenings.first_where(((name, _)) => name == file) else panic("no file")
   text = transcript(options, lines)
     .split_text("\n\n")
@@ -464,174 +401,9 @@ test "she runs out of questions if you never speak" with scenarios {
   expect transcript("--seed 7", List.filled(20, "wait")).count("there's nothing on the back") == 7
 }
 
-test "leaving is the same as the end of the input, and she still writes" with scenarios {
-  expect transcript("--seed 1", ["4", "leave", "1"]) == transcript("--seed 1", ["4"])
-  expect transcript("--seed 1", ["leave"]).contains("Bea   did you even use the list\n")
-}
-
-fn options_to_replay(text: Str) -> Str {
-  (_, some(rest)) = text.cut_text("To have this evening again, use ") else panic("there's no seed")
-  rest.cut('.').0
-}
-
-fn seed_to_replay(text: Str) -> u64 {
-  options_to_replay(text).trim_prefix("--seed ").cut(' ').0.to_u64() else panic("it isn't a number")
-}
-
-// Returns what the same evening prints when it's the game that picks the seed.
-fn with_last_line_early(text: Str) -> Text {
-  last_line = text.lines().last() else panic("it printed nothing")
-  text.replace("\n\n== 7:30, ", "\n\n{last_line}\n\n== 7:30, ")
-}
-
-test "an evening can be played again from the seed that it prints" with scenarios {
-  first = transcript("", ["1", "4"])
-  seed = seed_to_replay(first)
-  expect with_last_line_early(transcript("--seed {seed}", ["1", "4"])) == first
-}
-
-test "a random evening that's cut off by Ctrl-C has already told you its seed" with scenarios {
-  with_game(() => {
-    game = start_command("", has_terminal: true)
-    game.type_text("wait\n")
-    expect becomes_true(1s, () => game.stdout().contains("19 turns left"))
-    game.signal(:int)
-    expect game.wait_for_exit(1s) == 130
-    expect game.stdout().contains("To have this evening again, use --seed ")
-    expect not game.stdout().contains("Later, on the bus")
-  })
-}
-
-type Cut = interrupt | hang_up | kill
-
-test "a random evening can be had again, however and whenever it's cut off" (
-  length: Length,
-  moves: [Move; 9],
-  turns: Turns,
-  cut: Cut,
-  has_terminal: Bool,
-) with scenarios {
-  var lines = List<Text>(), seen = ""
-  with_game(() => {
-    game = start_command("--turns {length}", has_piped_output: true, has_terminal: has_terminal)
-    expect becomes_true(1s, () => game.stdout().contains("Coming round:"))
-
-    lines = lines_for(playable(seed_to_replay(game.stdout()), moves.first_items(turns), length))
-    for line in lines { game.type_text("{line}\n") }
-    expect becomes_true(1s, () => game.stdout().count("Coming round:") == lines.size + 1)
-    game.signal(match cut {
-      :interrupt => :int
-      :hang_up => :hup
-      :kill => :kill
-    })
-
-    expect game.wait_for_exit(1s) is not none
-    seen = game.stdout()
-  })
-
-  // You saw what those options print, up to where you'd leave, and its last line at the start.
-  again = transcript(options_to_replay(seen), lines)
-  expect seen == with_last_line_early(again).cut_text("You stand up").0
-}
-
-test "a bad option is refused" with scenarios {
-  with_game(() => {
-    expect run_command("--seed soon").exit_code == 2
-    expect run_command("--help").stdout.contains("--seed N")
-  })
-}
-
-test "a date lasts as long as you ask, and the clock starts at 7:30" with scenarios {
-  (length, last_clock) = each((10, "8:15"), (19, "9:00"), (21, "9:10"), (60, "12:25"))
-  text = transcript("--seed 7 --turns {length}", List.filled(70, "4"))
-  shown = screens(text)
-  expect shown.size == length and text.count("The belt stops.") == 1
-  expect shown[0].heading == "7:30, {length} turns left"
-  expect shown[length - 1].heading == "{last_clock}, 1 turn left"
-  expect text.ends_with("\nTo have this evening again, use --seed 7 --turns {length}.\n")
-}
-
-test "ten turns are enough for a second date" with scenarios {
-  lines: List<Text> = ["2", "1", "4", "1", "wait", "wait", "4", "1", "1", "2"]
-  check_recorded("quick_bite.txt", "--seed 42 --turns 10", lines)
-}
-
 test "sorry on the last turn of a short date, and she asks nothing more" with scenarios {
   lines: List<Text> = ["1", "wait", "wait", "wait", "6", "6", "1", "3", "1", "sorry"]
   check_recorded("short_sorry.txt", "--turns 10 --seed 303", lines)
-}
-
-// Checks her closing line, the banner and the tally.
-fn check_verdict(options: Str, lines: [Text], closing: Str, banner: Str, tally: Str) {
-  text = transcript(options, lines)
-  [.., last_words, _, result, _] = text.split_text("\n\n").list() else panic("she wrote nothing")
-  expect unwrapped(last_words) == closing
-  expect result.starts_with("== {banner} ==") and result.ends_with("=\n{tally}")
-}
-
-fn check_win(options: Str, lines: [Text], tally: Str) {
-  closing = "I've missed my stop and I don't care. I'm asking them out for Thursday."
-  check_verdict(options, lines, closing, "There will be a second date", tally)
-}
-
-fn check_near_miss(options: Str, lines: [Text], tally: Str) {
-  closing = "I nearly asked them out again. I had my mouth open. Then the bus came."
-  check_verdict(options, lines, closing, "No second date", tally)
-}
-
-test "a short date is won with as many points as it has turns" with scenarios {
-  check_win(
-    "--seed 4 --turns 10",
-    ["wait", "3", "3", "3", "wait", "1", "5", "2", "1", "2"],
-    "charmed 5, impressed 2, puzzled 0, alarmed 0, answered nothing 1",
-  )
-  check_win(
-    "--seed 28 --turns 10",
-    ["2", "wait", "5", "6", "3", "3", "4", "wait", "6", "wait"],
-    "charmed 4, impressed 1, puzzled 2, alarmed 0, answered nothing 0",
-  )
-  check_win(
-    "--seed 213 --turns 13",
-    ["wait", "4", "6", "wait", "6", "5", "2", "2", "5", "wait", "5", "wait", "5"],
-    "charmed 6, impressed 2, puzzled 0, alarmed 1, answered nothing 0",
-  )
-}
-
-test "a point fewer loses it, and leaving early doesn't make a date short" with scenarios {
-  check_near_miss(
-    "--seed 123 --turns 10",
-    ["2", "wait", "wait", "4", "6", "5", "1", "6", "3", "5"],
-    "charmed 3, impressed 3, puzzled 1, alarmed 1, answered nothing 0",
-  )
-  check_near_miss(
-    "--seed 309 --turns 13",
-    ["wait", "6", "5", "1", "6", "wait", "wait", "4", "3", "6", "wait", "wait", "wait"],
-    "charmed 4, impressed 2, puzzled 1, alarmed 0, answered nothing 0",
-  )
-  check_near_miss(
-    "--seed 411",
-    ["wait", "wait", "4", "3", "wait", "6", "3", "3", "2", "wait", "leave"],
-    "charmed 2, impressed 4, puzzled 0, alarmed 0, answered nothing 0",
-  )
-}
-
-test "a longer date goes on past 9:05, and still has only three sorries" with scenarios {
-  lines: List<Text> = [
-    "2", "wait", "4", "sorry", "5", "6", "5", "5", "3", "3", "sorry", "1", "5", "3", "3", "3", "3",
-    "2", "2", "3", "sorry", "6", "6", "6", "3", "sorry", "3", "1", "3", "2", "4",
-  ]
-  check_recorded("thirty.txt", "--seed 500 --turns 30", lines)
-}
-
-test "the longest date goes on until closing" with scenarios {
-  lines: List<Text> = [
-    "wait", "3", "6", "2", "6", "wait", "wait", "4", "2", "3", "5", "3", "5", "2", "wait", "5",
-    "wait", "6", "4", "6", "2", "wait", "wait", "4", "1", "2", "wait", "wait", "2", "2", "5",
-    "wait", "4", "5", "3", "wait", "wait", "4", "6", "2", "6", "wait", "wait", "6", "3", "2",
-    "wait", "wait", "wait", "wait", "wait", "wait", "wait", "wait", "wait", "wait", "wait", "wait",
-    "wait", "wait",
-  ]
-  check_recorded("closing.txt", "--seed 906 --turns 60", lines)
 }
 
 test "you can answer all 56 questions, and the date goes on with none open" with scenarios {
@@ -646,42 +418,6 @@ test "you can answer all 56 questions, and the date goes on with none open" with
   expect text.count("[Nora is") == 56 and shown.size == 60
   expect shown[57..].all(screen => screen.questions == [] and screen.hidden == 0)
   expect unwrapped(text).contains(`in answer to nothing: "Five times, under various names." I keep`)
-}
-
-test "--turns can come before or after --seed, or without it" with scenarios {
-  first = transcript("--turns 30", ["1", "4"])
-  again = options_to_replay(first)
-  seed = again.strip_suffix(" --turns 30") else panic("no length")
-  expect with_last_line_early(transcript(again, ["1", "4"])) == first
-  expect with_last_line_early(transcript("--turns 30 {seed}", ["1", "4"])) == first
-}
-
-test "--turns 20 is the same as leaving it out" (seed: u64, moves: [Move; 22]) with scenarios {
-  lines = lines_for(playable(seed, moves, 22))
-  expect transcript("--seed {seed} --turns 20", lines) == transcript("--seed {seed}", lines)
-}
-
-test "any other length, or a missing one, is refused before the date begins" with scenarios {
-  with_game(() => {
-    length = each("9", "61", "ten", "0", "-20", "20.5", "1e1", "9".repeat(30), "")
-    options = each("--seed 7 --turns {length}", "--turns {length} --seed 7", "--turns={length}")
-    outcome = run_command(options, input: "1\n")
-    expect outcome.exit_code == 2 and outcome.stdout == ""
-    expect outcome.stderr.contains("--turns")
-  })
-}
-
-test "if an option is given twice, only the last one is checked and counts" with scenarios {
-  earlier = each("--turns 12", "--turns 5", "--turns x", "--seed 3", "--seed x")
-  expect transcript("{earlier} --seed 7 --turns 30", ["1"])
-    == transcript("--seed 7 --turns 30", ["1"])
-  with_game(() => {
-    expect run_command("--seed 7 --turns 30 {each("--turns 5", "--seed x")}").exit_code == 2
-  })
-}
-
-test "--help lists --turns" with scenarios {
-  with_game(() => { expect run_command("--help").stdout.contains("--turns N") })
 }
 
 test "a reader that goes away ends the game with 141" with scenarios {
