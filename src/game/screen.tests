@@ -1,0 +1,104 @@
+// What's shown before each move.
+import server/scenarios
+import ../belt { Position }
+import ../evening { Length, Move }
+import ../helpers { Turns, apologetic_moves, greedy_moves, playable }
+import ../main { lines_for, transcript }
+import ../player { Player, screens }
+
+test "the first screen shows the clock, her two questions and the belt" with scenarios {
+  screen = """
+    == 7:30, 20 turns left =======================================================
+    Still open, latest first:
+      - How many times have you been to prison?
+      - What was the last thing you sold?
+
+    Last chance:                           Here next turn too:
+      1 "My mother."                         4 "During the eclipse."
+      2 (pork dumplings)                     5 "For the insurance money."
+      3 "At the coronation."                 6 (cucumber roll)
+    Coming round:
+        "Until the coast was clear."
+        "Only twice."
+        "In Monte Carlo."
+    """
+  expect transcript("--seed 7", []).contains("\n{screen}\n\n")
+}
+
+test "the turn that README.md shows" with scenarios {
+  turn = """
+    You   "Only twice."
+          It takes her a moment. You must mean: How many times have you been to
+          prison?
+    Nora  "Oh. My sister said you'd just laugh at that one."
+          She nods for slightly too long.
+          [Nora is puzzled. You have been to prison only twice.]
+    Nora  "What did you steal, to end up in prison?"
+    """
+  text = transcript(each("--seed 7", "--seed 7 --turns 20"), ["", "only twice"])
+  expect text.contains("\n\n{turn}\n\n== 7:40, 18 turns left ==")
+  expect text.ends_with("\nTo have this evening again, use --seed 7.\n")
+}
+
+test "old questions drop off the screen, but can be listed" with scenarios {
+  screens =
+    transcript("--seed 7", ["", "", "", "questions"]).split_text("Still open, latest first:").list()
+  [.., shown, listed] = screens else panic("too few")
+  expect shown.count("  - ") == 4 and shown.contains("and 1 from earlier")
+  expect not shown.contains("you sold?")
+  expect listed.count("  - ") == 5 and listed.contains("you sold?")
+  expect listed.lines()[..5] == shown.lines()[..5]
+}
+
+test "any evening prints whole lines that fit the screen, and ends after twenty turns" (
+  seed: u64,
+  moves: [Move; 22],
+) with scenarios {
+  text = transcript("--seed {seed}", lines_for(playable(seed, moves, 22)))
+  expect text.ends_with("\n") and text.lines().all(line => line.size <= 78)
+  expect text.count("Still open") == 20
+}
+
+// None of the moves may be refused, and the date has a turn for each.
+fn check_as_player(seed: u64, moves: [Move]) {
+  lines = lines_for(moves)
+  text = transcript("--seed {seed} --turns {lines.size}", lines)
+  shown = screens(text)
+  expect shown.size == lines.size and text.lines().all(line => line.size <= 78)
+
+  var you = Player(text, lines.size)
+  for turn, screen in shown {
+    you.look(screen)
+    you.follow(screen, lines[turn], shown.get(turn + 1))
+  }
+}
+
+test "a player who sees only the screen finds that it keeps the rules" (
+  seed: u64,
+  moves: [Move; 20],
+) with scenarios {
+  check_as_player(seed, playable(seed, moves))
+}
+
+test "the screen keeps the rules for a player who keeps saying sorry" (
+  seed: u64,
+  positions: [Position; 20],
+  from_turn: Turns,
+) with scenarios {
+  check_as_player(seed, apologetic_moves(seed, positions, from_turn))
+}
+
+test "the screen keeps the rules in a date of any length" (
+  seed: u64,
+  length: Length,
+  moves: [Move; 60],
+) with scenarios {
+  check_as_player(seed, playable(seed, moves[..length], length))
+}
+
+test "the screen keeps the rules for a player who takes a plate every turn until closing" (
+  seed: u64,
+  positions: [Position; 60],
+) with scenarios {
+  check_as_player(seed, greedy_moves(positions))
+}
