@@ -1,7 +1,7 @@
 // Which question a remark is taken to answer.
 import server/scenarios
 import ../helpers { unwrapped }
-import ../main { transcript }
+import ../main { check_recorded, transcript }
 import ../player { screens }
 
 test "a remark that waits its turn means something else" with scenarios {
@@ -11,6 +11,11 @@ test "a remark that waits its turn means something else" with scenarios {
   dancing: List<Text> = ["", "during the eclipse", "to make my dad proud", "until the police came"]
   expect transcript("--seed 7", dancing + ["salmon nigiri", "cucumber roll", "only twice"])
     .contains("Nora is charmed. You have been asked to leave a dance floor only\n      twice.")
+}
+
+test "eating keeps a question on top until its answer arrives" with scenarios {
+  lines: List<Text> = ["(pork dumplings)", "cucumber roll", "only twice", "leave"]
+  check_recorded("eating.txt", "--seed 7", lines)
 }
 
 // Checks the story of an evening's only turn, and the first thing that her sister is told.
@@ -95,6 +100,18 @@ test "an object doesn't answer who, nor a plain time where" with scenarios {
     == ["Who do you live with?", "Where did you spend your last holiday?"]
   expect unwrapped(text).contains(`to nothing: "Half a ton of caviar." "Last Christmas." I keep`)
   expect text.contains("charmed 0, impressed 0, puzzled 0, alarmed 0, answered nothing 2")
+}
+
+test "the four blank looks come in turn, and then begin again" with scenarios {
+  lines: List<Text> = [
+    "in a tunnel under the bank",
+    "more times than anyone in wales",
+    "once, by accident",
+    "for eleven years",
+    "until the screaming stopped",
+    "quit",
+  ]
+  check_recorded("blank_looks.txt", "--seed 3", lines)
 }
 
 fn check_tried(options: Str, lines: [Text], tried: Str) {

@@ -12,28 +12,37 @@ test "--help lists both options" with scenarios {
   })
 }
 
+// Checks that the date never begins, and that the error names this option.
+fn check_refused(options: Str, named: Str) {
+  with_game(() => {
+    outcome = run_command(options, input: "1\n")
+    expect outcome.exit_code == 2 and outcome.stdout == ""
+    expect outcome.stderr.contains(named)
+  })
+}
+
 test "a seed that isn't a number is refused" with scenarios {
-  with_game(() => { expect run_command("--seed soon").exit_code == 2 })
+  check_refused("--seed soon", "--seed")
 }
 
 test "a --turns that's missing, or isn't from 10 to 60, is refused before the date begins"
     with scenarios {
-  with_game(() => {
-    length = each("9", "61", "ten", "0", "-20", "20.5", "1e1", "9".repeat(30), "")
-    options = each("--seed 7 --turns {length}", "--turns {length} --seed 7", "--turns={length}")
-    outcome = run_command(options, input: "1\n")
-    expect outcome.exit_code == 2 and outcome.stdout == ""
-    expect outcome.stderr.contains("--turns")
-  })
+  length = each("9", "61", "ten", "0", "-20", "20.5", "1e1", "9".repeat(30), "")
+  options = each("--seed 7 --turns {length}", "--turns {length} --seed 7", "--turns={length}")
+  check_refused(options, "--turns")
 }
 
 test "if an option is given twice, only the last one is checked and counts" with scenarios {
   earlier = each("--turns 12", "--turns 5", "--turns x", "--seed 3", "--seed x")
   expect transcript("{earlier} --seed 7 --turns 30", ["1"])
     == transcript("--seed 7 --turns 30", ["1"])
-  with_game(() => {
-    expect run_command("--seed 7 --turns 30 {each("--turns 5", "--seed x")}").exit_code == 2
-  })
+  check_refused("--seed 7 --turns 30 --turns 5", "--turns")
+  check_refused("--seed 7 --turns 30 --seed x", "--seed")
+}
+
+test "both options can be given twice at once" with scenarios {
+  expect transcript("--seed x --turns 5 --seed 7 --turns 12", ["1", "leave"])
+    == transcript("--seed 7 --turns 12", ["1", "leave"])
 }
 
 test "--turns 20 is the same as leaving it out" (seed: u64, moves: [Move; 22]) with scenarios {

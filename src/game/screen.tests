@@ -3,7 +3,7 @@ import server/scenarios
 import ../belt { Position }
 import ../evening { Length, Move }
 import ../helpers { Turns, apologetic_moves, greedy_moves, playable }
-import ../main { lines_for, transcript }
+import ../main { check_recorded, lines_for, transcript }
 import ../player { Player, screens }
 
 test "the first screen shows the clock, her two questions and the belt" with scenarios {
@@ -48,6 +48,18 @@ test "old questions drop off the screen, but can be listed" with scenarios {
   expect not shown.contains("you sold?")
   expect listed.count("  - ") == 5 and listed.contains("you sold?")
   expect listed.lines()[..5] == shown.lines()[..5]
+}
+
+test "the chef's specials come round once you have taken 56 plates" with scenarios {
+  lines: List<Text> = [
+    "2", "6", "4", "6", "2", "6", "4", "4", "4", "1", "3", "3", "1", "6", "5", "1", "6", "4", "5",
+    "1", "6", "2", "3", "2", "1", "1", "2", "5", "6", "2", "3", "6", "1", "5", "5", "5", "4", "5",
+    "4", "3", "1", "2", "4", "4", "1", "6", "2", "1", "1", "1", "5", "2", "1", "1", "5", "5", "2",
+    "5", "2", "4",
+  ]
+  check_recorded("specials.txt", "--seed 1 --turns 60", lines)
+  expect screens(transcript("--seed 1 --turns 60", lines))[59].plates[7]
+    == `"Until the toast popped up."`
 }
 
 test "any evening prints whole lines that fit the screen, and ends after twenty turns" (

@@ -1,8 +1,8 @@
 // How typed lines are read, and the ones that take no turn.
-import server/scenarios { becomes_true, start_command }
+import server/scenarios { becomes_true, run_command, start_command }
 import ../display
 import ../evening { Evening }
-import ../main { transcript, with_game }
+import ../main { check_recorded, transcript, with_game }
 import ../player { screens }
 
 test "each line is answered before the next is typed" with scenarios {
@@ -14,6 +14,22 @@ test "each line is answered before the next is typed" with scenarios {
     game.type_text("leave\n")
     expect game.wait_for_exit(1s) == 0
   })
+}
+
+test "a line may end in CR LF, and the last one needs no ending" with scenarios {
+  expected = transcript("--seed 1837", ["only twice", "sorry", "wait", "2", "leave"])
+  expect expected.contains(
+    "[Nora is impressed. You left your last job for the good of the nation.]"
+  )
+  with_game(() => {
+    outcome = run_command("--seed 1837", input: "only twice\r\ns\r\n\r\n2")
+    expect outcome.exit_code == 0 and outcome.stdout == expected
+  })
+}
+
+test "w waits, q lists the questions, h and ? show the help, and exit leaves" with scenarios {
+  lines: List<Text> = ["w", "W", " w ", "q", "h", "?", "0", "7", "exit"]
+  check_recorded("short_forms.txt", "--seed 21", lines)
 }
 
 test "a line that isn't a move costs no turn" with scenarios {
