@@ -21,7 +21,7 @@ test "each command has its other spellings" {
   expect parsed(each("quit", "exit")) == :leave
 }
 
-test "anything else isn't a move" {
+test "a line that names no command and no plate isn't a move" {
   line = each("0", "7", "-1", "1 2", "1.", "...", "héllo", "-9223372036854775808", "9".repeat(40))
   expect parsed(line) == :unknown
 }
@@ -127,7 +127,7 @@ test "a number, a letter, a question mark or an empty line takes no mark but a p
   }
 }
 
-test "it takes all of a plate's words, and no others" {
+test "a plate is named by all of its words, and no others" {
   expect parse(each("mother", "my", "not my mother", "my mother 2", "()"), Evening(7).belt)
     == :unknown
 }

@@ -5,21 +5,23 @@ fn after_asking(agenda: [Topic]) -> Conversation {
   talk
 }
 
-fn Conversation.hears(edit self, remark: Remark) -> Fact? { @hear(remark, @open.size) }
+fn Conversation.hear_against_all(edit self, remark: Remark) -> Fact? { @hear(remark, @open.size) }
 
-fn Conversation.understands(edit self, remark: Remark) -> Text? { @hears(remark)?.told_to_you() }
+fn Conversation.understands(edit self, remark: Remark) -> Text? {
+  @hear_against_all(remark)?.told_to_you()
+}
 
 test "only twice answers whichever question came last" {
   topic = each(Topic.marriage, Topic.prison, Topic.karaoke)
   others = [Topic.marriage, Topic.prison, Topic.karaoke].filter(other => other != topic)
   var talk = after_asking(others + [topic])
-  expect talk.hears(:only_twice)?.question.topic == topic
+  expect talk.hear_against_all(:only_twice)?.question.topic == topic
   expect talk.open.map(question => question.topic) == others
 }
 
 test "a remark passes over the questions that it can't answer" {
   var talk = after_asking([:prison, :karaoke])
-  karaoke = talk.hears(:just_once) else panic("it fits")
+  karaoke = talk.hear_against_all(:just_once) else panic("it fits")
   expect talk.pursue(karaoke)?.text() == "Who did you sing your last duet with?"
 
   expect talk.understands(:only_twice) == "You have been to prison only twice."
@@ -30,7 +32,7 @@ test "a remark passes over the questions that it can't answer" {
 test "a remark of two kinds goes to the later of the questions that it fits" {
   var talk = after_asking([:prison, :karaoke])
   for remark in [Remark.just_once, Remark.only_twice] {
-    _ = talk.pursue(talk.hears(remark) else panic("it fits"))
+    _ = talk.pursue(talk.hear_against_all(remark) else panic("it fits"))
   }
 
   expect talk.understands(:goose) == "You were put away for stealing an extremely angry goose."
@@ -39,7 +41,7 @@ test "a remark of two kinds goes to the later of the questions that it fits" {
 
 test "a remark that fits nothing tells her nothing" {
   var talk = after_asking([:marriage])
-  expect talk.hears(:crowbar) is none
+  expect talk.hear_against_all(:crowbar) is none
   expect talk.statements == [] and talk.strays == [:crowbar] and talk.open.size == 1
 }
 
@@ -51,7 +53,7 @@ test "she runs out of topics" {
 
 // You give the answer, and she follows it up or changes the subject.
 fn Conversation.is_told(edit self, remark: Remark) {
-  fact = @hears(remark) else panic("it fits")
+  fact = @hear_against_all(remark) else panic("it fits")
   _ = @pursue(fact) else @change_subject()
 }
 

@@ -1,6 +1,6 @@
 import ./belt { reach }
 import ./evening { Evening, Move, usual_length }
-import ./helpers { first_fact, heard, stated, tactful_moves }
+import ./helpers { facts_by_mood, first_fact, stated, tactful_moves }
 
 test "facts on one topic go together, however they were interleaved" {
   prison = first_fact(:prison, :only_twice)
@@ -11,29 +11,29 @@ test "facts on one topic go together, however they were interleaved" {
 }
 
 test "a second date takes fourteen points in a date of the usual length" {
-  expect verdict(heard(charmed: 7), 0, usual_length) == :smitten
-  expect verdict(heard(charmed: 7), 1, usual_length) == :undecided
-  expect verdict(heard(charmed: 3, impressed: 4, puzzled: 5), 0, usual_length) == :dazzled
-  expect verdict(heard(charmed: 10, alarmed: 2), 0, usual_length) == :reckless
-  expect verdict(heard(charmed: 9, alarmed: 2), 0, usual_length) == :undecided
+  expect verdict(facts_by_mood(charmed: 7), 0, usual_length) == :smitten
+  expect verdict(facts_by_mood(charmed: 7), 1, usual_length) == :undecided
+  expect verdict(facts_by_mood(charmed: 3, impressed: 4, puzzled: 5), 0, usual_length) == :dazzled
+  expect verdict(facts_by_mood(charmed: 10, alarmed: 2), 0, usual_length) == :reckless
+  expect verdict(facts_by_mood(charmed: 9, alarmed: 2), 0, usual_length) == :undecided
 }
 
 test "in a short date, she chooses her words for a win or a loss as in any other" {
-  expect verdict(heard(charmed: 5), 0, 10) == :smitten
-  expect verdict(heard(charmed: 2, impressed: 3), 0, 10) == :dazzled
-  expect verdict(heard(charmed: 8, alarmed: 2), 0, 10) == :reckless
-  expect verdict(heard(charmed: 5), 1, 10) == :undecided
-  expect verdict(heard(charmed: 3), 0, 10) == :undecided
-  expect verdict(heard(charmed: 3), 1, 10) == :stranger
+  expect verdict(facts_by_mood(charmed: 5), 0, 10) == :smitten
+  expect verdict(facts_by_mood(charmed: 2, impressed: 3), 0, 10) == :dazzled
+  expect verdict(facts_by_mood(charmed: 8, alarmed: 2), 0, 10) == :reckless
+  expect verdict(facts_by_mood(charmed: 5), 1, 10) == :undecided
+  expect verdict(facts_by_mood(charmed: 3), 0, 10) == :undecided
+  expect verdict(facts_by_mood(charmed: 3), 1, 10) == :stranger
 }
 
 test "under six points, she says what went wrong" {
-  expect verdict(heard(charmed: 3), 0, usual_length) == :undecided
-  expect verdict(heard(charmed: 3), 1, usual_length) == :stranger
-  expect verdict(heard(), 0, usual_length) == :stranger
-  expect verdict(heard(charmed: 4, alarmed: 1), 0, usual_length) == :frightened
-  expect verdict(heard(puzzled: 2, alarmed: 1), 1, usual_length) == :baffled
-  expect verdict(heard(), 2, usual_length) == :baffled
+  expect verdict(facts_by_mood(charmed: 3), 0, usual_length) == :undecided
+  expect verdict(facts_by_mood(charmed: 3), 1, usual_length) == :stranger
+  expect verdict(facts_by_mood(), 0, usual_length) == :stranger
+  expect verdict(facts_by_mood(charmed: 4, alarmed: 1), 0, usual_length) == :frightened
+  expect verdict(facts_by_mood(puzzled: 2, alarmed: 1), 1, usual_length) == :baffled
+  expect verdict(facts_by_mood(), 2, usual_length) == :baffled
 }
 
 test "tact earns a second date on each of the first hundred evenings" {
@@ -48,7 +48,7 @@ test "tact earns a second date on each of the first hundred evenings" {
 // Searches the plates and silences for a way to a second date. It gives up on a line of play once
 // charming her on every turn that's left wouldn't be enough.
 fn can_be_won(evening: Evening) -> Bool {
-  at_best = evening.talk.facts() + heard(charmed: evening.turns_left)
+  at_best = evening.talk.facts() + facts_by_mood(charmed: evening.turns_left)
   if not verdict(at_best, evening.talk.strays.size, evening.length).is_second_date() {
     return false
   }

@@ -1,5 +1,7 @@
 import ./belt { Plate, reach }
-import ./helpers { Turns, answers_by_ear, apologetic_moves, expect_lines, greedy_moves, playable }
+import ./helpers {
+  TurnOfUsualDate, answers_by_ear, apologetic_moves, expect_lines, greedy_moves, playable,
+}
 
 // A second account of the rules, from the words of the spec. It tells what a remark can answer from
 // the words of the question, and sees the belt as a ring that stays put while you move along it.
@@ -93,7 +95,7 @@ test "a whole evening agrees with a plain model" (seed: u64, moves: [Move; usual
 test "an evening full of apologies agrees with the model" (
   seed: u64,
   positions: [Position; usual_length],
-  from_turn: Turns,
+  from_turn: TurnOfUsualDate,
 ) {
   check_against_model(seed, apologetic_moves(seed, positions, from_turn))
 }
@@ -138,7 +140,7 @@ fn rests_on(question: Question, fact: Fact) -> Bool {
 test "she never goes on as if an answer that you took back were true" (
   seed: u64,
   positions: [Position; usual_length],
-  from_turn: Turns,
+  from_turn: TurnOfUsualDate,
 ) {
   var evening = Evening(seed), withdrawn = List<Fact>()
   for move in apologetic_moves(seed, positions, from_turn) {

@@ -3,7 +3,7 @@ import ./belt { Position, reach }
 import ./description { warmth }
 import ./evening { Evening, Length, Move, Turn, usual_length }
 import ./questions { Fact, Question, Statement }
-import ./remarks { Kind, Remark }
+import ./remarks { Kind, Remark, Tone }
 import ./topics { Topic }
 
 // The words that ask for a remark of this kind, as README.md gives them.
@@ -33,6 +33,12 @@ pub fn first_answer(question: Question) -> Remark {
   Remark.all.first_where(remark => remark.is_of(question.wants())) else panic("none")
 }
 
+// Answers with the first remark in this tone that's of the very kind that the question wants.
+pub fn fact_in_tone(question: Question, tone: Tone) -> Fact {
+  answer = Remark.all.first_where(remark => remark.tone == tone and remark.is_of(question.wants()))
+  Fact { question, answer: answer else panic("there's one in each tone") }
+}
+
 // Returns each of the topic's questions, as she'd reach it if you always gave the first answer.
 pub fn all_questions(topic: Topic) -> List<Question> { questions_from(Question { topic }) }
 
@@ -55,7 +61,7 @@ pub fn facts_from(question: Question) -> List<Fact> {
 }
 
 // Returns this many facts of each mood.
-pub fn heard(
+pub fn facts_by_mood(
   charmed: Size = 0,
   impressed: Size = 0,
   puzzled: Size = 0,
@@ -116,11 +122,16 @@ pub fn playable(seed: u64, moves: [Move], length: Length = usual_length) -> List
   allowed
 }
 
-pub type Turns = Int where 0 <= it <= 20
+// How far into a date of the usual length something happens, as the number of turns before it.
+pub type TurnOfUsualDate = Int where 0 <= it <= usual_length
 
 // Returns the moves of a player who takes these plates, but from the given turn on says sorry
 // whenever that's allowed. Random moves seldom take one remark back twice, or use up all three.
-pub fn apologetic_moves(seed: u64, positions: [Position], from_turn: Turns) -> List<Move> {
+pub fn apologetic_moves(
+  seed: u64,
+  positions: [Position],
+  from_turn: TurnOfUsualDate,
+) -> List<Move> {
   var evening = Evening(seed), moves = List<Move>()
   for turn, position in positions {
     is_sorry = turn >= from_turn and evening.refusal(:take_back) is none

@@ -1,7 +1,8 @@
 import ./belt { Position }
 import ./evening { Evening, Move, usual_length }
 import ./helpers {
-  Conveyed, all_facts, first_fact, greedy_moves, heard, playable, stated, taken_back, unwrapped,
+  Conveyed, all_facts, fact_in_tone, facts_by_mood, first_fact, greedy_moves, playable, stated,
+  taken_back, unwrapped,
 }
 import ./questions { Question }
 import ./remarks { Tone }
@@ -160,7 +161,10 @@ test "take away what you conveyed, and only her feelings are left" (
   check_only_conveyed(conveyed.statements, conveyed.strays)
 }
 
-test "that goes for the longest date too" (seed: u64, positions: [Position; 60]) {
+test "her message has only what you conveyed and her feelings, even after the longest date" (
+  seed: u64,
+  positions: [Position; 60],
+) {
   var evening = Evening(seed, 60), conveyed = Conveyed {}
   for move in greedy_moves(positions) { conveyed.add(evening.play(move)) }
 
@@ -209,14 +213,6 @@ test "each topic is printed in the order that you told it, with her strongest fe
   check_paragraphs(evening.talk.statements, evening.talk.strays)
 }
 
-// Returns an answer in this tone to the topic's first question.
-fn fact_in(tone: Tone, topic: Topic) -> Fact {
-  question = Question { topic }
-  answer =
-    Remark.all.first_where(remark => remark.tone == tone and remark.answers(question.wants()))
-  Fact { question, answer: answer else panic("there's one in each tone") }
-}
-
 test "she uses each feeling once at most, even if you speak of every topic" (
   tones: [Tone; 14],
   withdrawn: [Topic; 3],
@@ -224,7 +220,7 @@ test "she uses each feeling once at most, even if you speak of every topic" (
   var statements = List<Statement>()
   for at, topic in Topic.all {
     statements.push(Statement {
-      fact: fact_in(tones[at], topic),
+      fact: fact_in_tone(Question { topic }, tones[at]),
       is_taken_back: withdrawn.has(topic),
     })
   }
@@ -235,14 +231,14 @@ test "she uses each feeling once at most, even if you speak of every topic" (
 
 test "nothing is cut from a message that has every topic and twenty stray remarks" {
   tone = each(Tone.all)
-  facts = Topic.all.map(topic => fact_in(tone, topic))
+  facts = Topic.all.map(topic => fact_in_tone(Question { topic }, tone))
   check_only_conveyed(stated(facts), Remark.all[..20])
 }
 
 test "alarm outweighs puzzlement, which outweighs being impressed, and that being charmed" {
-  expect strongest(heard(1, 1, 1, 1)).mood() == :alarmed
-  expect strongest(heard(1, 1, 1)).mood() == :puzzled
-  expect strongest(heard(1, 1)).mood() == :impressed
+  expect strongest(facts_by_mood(1, 1, 1, 1)).mood() == :alarmed
+  expect strongest(facts_by_mood(1, 1, 1)).mood() == :puzzled
+  expect strongest(facts_by_mood(1, 1)).mood() == :impressed
 }
 
 test "each of her feelings has been reviewed, even one that an evening seldom reaches" {
@@ -252,13 +248,13 @@ test "each of her feelings has been reviewed, even one that an evening seldom re
 
 test "the banner agrees with what she tells her sister" {
   (facts, decision, banner) = each(
-    (heard(charmed: 7), Verdict.smitten, "There will be a second date"),
-    (heard(impressed: 7), Verdict.dazzled, "There will be a second date"),
-    (heard(charmed: 10, alarmed: 2), Verdict.reckless, "There will be a second date"),
-    (heard(charmed: 8, alarmed: 1), Verdict.undecided, "No second date"),
-    (heard(alarmed: 1), Verdict.frightened, "No second date"),
-    (heard(puzzled: 2), Verdict.baffled, "No second date"),
-    (heard(), Verdict.stranger, "No second date"),
+    (facts_by_mood(charmed: 7), Verdict.smitten, "There will be a second date"),
+    (facts_by_mood(impressed: 7), Verdict.dazzled, "There will be a second date"),
+    (facts_by_mood(charmed: 10, alarmed: 2), Verdict.reckless, "There will be a second date"),
+    (facts_by_mood(charmed: 8, alarmed: 1), Verdict.undecided, "No second date"),
+    (facts_by_mood(alarmed: 1), Verdict.frightened, "No second date"),
+    (facts_by_mood(puzzled: 2), Verdict.baffled, "No second date"),
+    (facts_by_mood(), Verdict.stranger, "No second date"),
   )
 
   text = exchange(stated(facts), [], usual_length)
@@ -267,13 +263,13 @@ test "the banner agrees with what she tells her sister" {
 }
 
 test "a remark that answered nothing can cost the second date" {
-  expect exchange(stated(heard(charmed: 7)), [:crowbar], usual_length)
+  expect exchange(stated(facts_by_mood(charmed: 7)), [:crowbar], usual_length)
     .contains("== No second date ==")
 }
 
 test "the last line counts each mood" {
   expect exchange(
-    stated(heard(charmed: 1, impressed: 2, puzzled: 3, alarmed: 4)),
+    stated(facts_by_mood(charmed: 1, impressed: 2, puzzled: 3, alarmed: 4)),
     [:love, :bath],
     usual_length,
   ).ends_with("\ncharmed 1, impressed 2, puzzled 3, alarmed 4, answered nothing 2\n")
@@ -298,12 +294,22 @@ fn ending(statements: [Statement]) -> Text {
 }
 
 test "answers that you took back don't change the verdict, the tally or what Bea asks" {
-  facts = each(heard(charmed: 6), heard(charmed: 7), heard(puzzled: 1), heard(alarmed: 1))
-  others = each(heard(charmed: 3), heard(impressed: 3), heard(puzzled: 3), heard(alarmed: 3))
+  facts = each(
+    facts_by_mood(charmed: 6),
+    facts_by_mood(charmed: 7),
+    facts_by_mood(puzzled: 1),
+    facts_by_mood(alarmed: 1),
+  )
+  others = each(
+    facts_by_mood(charmed: 3),
+    facts_by_mood(impressed: 3),
+    facts_by_mood(puzzled: 3),
+    facts_by_mood(alarmed: 3),
+  )
   expect ending(stated(facts) + taken_back(others)) == ending(stated(facts))
 }
 
 test "if nothing stands, her sister asks about the list" {
-  expect exchange(taken_back(heard(alarmed: 1)), [], usual_length)
+  expect exchange(taken_back(facts_by_mood(alarmed: 1)), [], usual_length)
     .contains("Bea   did you even use the list\n")
 }

@@ -1,25 +1,20 @@
 import ./helpers {
-  all_facts, all_questions, expect_lines, facts_from, first_answer, questions_from,
+  all_facts, all_questions, expect_lines, fact_in_tone, facts_from, first_answer, first_fact,
+  questions_from,
 }
 import ./remarks { Tone }
 import ./wording { fill }
 
-fn opening_fact(topic: Topic, answer: Remark) -> Fact {
-  Fact { question: Question { topic }, answer }
-}
-
 test "the same remark makes a different fact after each question" {
-  expect opening_fact(:marriage, :only_twice).told_to_sister()
-    == "They have been married only twice."
-  expect opening_fact(:prison, :only_twice).told_to_sister()
-    == "They have been to prison only twice."
-  expect opening_fact(:karaoke, :only_twice).told_to_you() == "You have done karaoke only twice."
+  expect first_fact(:marriage, :only_twice).told_to_sister() == "They have been married only twice."
+  expect first_fact(:prison, :only_twice).told_to_sister() == "They have been to prison only twice."
+  expect first_fact(:karaoke, :only_twice).told_to_you() == "You have done karaoke only twice."
 }
 
 test "the same remark can alarm or impress her" {
-  expect opening_fact(:prison, :forty_times).mood() == :alarmed
-  expect opening_fact(:karaoke, :forty_times).mood() == :impressed
-  expect opening_fact(:karaoke, :forty_times).reply()
+  expect first_fact(:prison, :forty_times).mood() == :alarmed
+  expect first_fact(:karaoke, :forty_times).mood() == :impressed
+  expect first_fact(:karaoke, :forty_times).reply()
     == "Forty or fifty times! And you seemed so quiet."
 }
 
@@ -253,9 +248,7 @@ test "each of her moods and replies is as it was when it was reviewed" {
   for question in Topic.all.flat_map(all_questions) {
     lines.push(question.text())
     for tone in Tone.all {
-      answer =
-        Remark.all.first_where(remark => remark.tone == tone and remark.is_of(question.wants()))
-      fact = Fact { question, answer: answer else panic("there's one in each tone") }
+      fact = fact_in_tone(question, tone)
       lines.push("  {fact.answer.said}: ({fact.mood()}) {fact.reply()}")
     }
   }
@@ -305,7 +298,7 @@ test "her sister is told the same fact as you were, but for the pronouns" {
 }
 
 test "each tone of answer gets its own reaction" {
-  facts = [Remark.tortoise, :astronaut, :driver].map(answer => opening_fact(:home, answer))
+  facts = [Remark.tortoise, :astronaut, :driver].map(answer => first_fact(:home, answer))
   expect facts.map(fact => fact.mood()) == [:charmed, :impressed, :alarmed]
   expect facts[0].reply() == "That's sweet. And rents are terrible."
   expect facts[2].reply() == "Your getaway driver. We could always go to mine. Or to neither."

@@ -1,15 +1,15 @@
 // Her message and her verdict, at the end of a whole date.
 import server/scenarios
 import ../evening { Evening, Move, usual_length }
-import ../helpers { Conveyed, Turns, playable, tactful_moves, unwrapped }
+import ../helpers { Conveyed, TurnOfUsualDate, playable, tactful_moves, unwrapped }
 import ../main { check_recorded, lines_for, transcript }
 import ../message
 import ../player { screens }
 
 test "her message is about all that you said, whenever you leave" (
   seed: u64,
-  moves: [Move; 20],
-  turns: Turns,
+  moves: [Move; usual_length],
+  turns: TurnOfUsualDate,
 ) with scenarios {
   allowed = playable(seed, moves[..turns])
   text = transcript("--seed {seed}", lines_for(allowed))
@@ -31,7 +31,7 @@ test "her message is about all that you said, whenever you leave" (
   letter = message.exchange(conveyed.statements, conveyed.strays, usual_length)
   farewell = "To have this evening again, use --seed {seed}.\n"
   expect text.ends_with("\n\n{letter}\n{farewell}")
-  expect text.contains("The belt stops.") == (turns == 20)
+  expect text.contains("The belt stops.") == (turns == usual_length)
 }
 
 test "her message quotes the remarks that answered nothing" with scenarios {
@@ -61,12 +61,15 @@ test "ten turns are enough for a second date" with scenarios {
 
 type ShortLength = Int where 10 <= it <= 15
 
+// This runs past the end of a short date, so that many are played to their last turn.
+type LeavingTurn = Int where 0 <= it <= 20
+
 test "the banner goes by the tally and the date's length, whenever you leave" (
   seed: u64,
   length: ShortLength,
-  turns: Turns,
+  leave_after: LeavingTurn,
 ) with scenarios {
-  lines = lines_for(tactful_moves(seed, length).first_items(turns))
+  lines = lines_for(tactful_moves(seed, length).first_items(leave_after))
   text = transcript("--seed {seed} --turns {length}", lines)
   [.., banner, tally, "", _] = text.lines() else panic("she wrote nothing")
   [charmed, impressed, _, alarmed, strays] =

@@ -1,7 +1,7 @@
 // Having an evening again, from the options that the game prints.
 import server/scenarios { becomes_true, start_command }
 import ../evening { Length, Move }
-import ../helpers { Turns, playable }
+import ../helpers { playable }
 import ../main { lines_for, transcript, with_game }
 
 fn options_to_replay(text: Str) -> Str {
@@ -47,10 +47,12 @@ test "a random evening that's cut off by Ctrl-C has already told you its seed" w
 
 type Cut = interrupt | hang_up | kill
 
+// Even the shortest date is still going after these.
+type FewMoves = List<Move> where it.size <= 9
+
 test "a random evening can be had again, however and whenever it's cut off" (
   length: Length,
-  moves: [Move; 9],
-  turns: Turns,
+  moves: FewMoves,
   cut: Cut,
   has_terminal: Bool,
 ) with scenarios {
@@ -59,7 +61,7 @@ test "a random evening can be had again, however and whenever it's cut off" (
     game = start_command("--turns {length}", has_piped_output: true, has_terminal: has_terminal)
     expect becomes_true(1s, () => game.stdout().contains("Coming round:"))
 
-    lines = lines_for(playable(seed_to_replay(game.stdout()), moves.first_items(turns), length))
+    lines = lines_for(playable(seed_to_replay(game.stdout()), moves, length))
     for line in lines { game.type_text("{line}\n") }
     expect becomes_true(1s, () => game.stdout().count("Coming round:") == lines.size + 1)
     game.signal(match cut {

@@ -2,7 +2,7 @@
 import server/scenarios
 import ../belt { Position }
 import ../evening { Length, Move }
-import ../helpers { Turns, apologetic_moves, greedy_moves, playable }
+import ../helpers { TurnOfUsualDate, apologetic_moves, greedy_moves, playable }
 import ../main { check_recorded, lines_for, transcript }
 import ../player { Player, screens }
 
@@ -95,7 +95,7 @@ test "a player who sees only the screen finds that it keeps the rules" (
 test "the screen keeps the rules for a player who keeps saying sorry" (
   seed: u64,
   positions: [Position; 20],
-  from_turn: Turns,
+  from_turn: TurnOfUsualDate,
 ) with scenarios {
   check_as_player(seed, apologetic_moves(seed, positions, from_turn))
 }
