@@ -8,8 +8,9 @@ pub type Conversation {
   pub readonly open: List<Question> = [],
   pub readonly statements: List<Statement> = [],
   pub readonly strays: List<Remark> = [],  // the remarks that answered nothing
-  pub readonly agenda: List<Topic>,  // the topics that she has yet to raise, next first
-  pub readonly answered_at: Size = 0,  // where in `open` the question that you last answered was
+  pub readonly agenda: List<Topic>,        // the topics that she has yet to raise, next first
+  // If you have just answered a question, this is where it was in `open`. Otherwise it's none.
+  pub readonly answered_at: Size? = none,
 }
   // She never takes a remark as the answer to a question that it can't answer.
   claim every said in @statements { said.fact.answer.answers(said.fact.question.wants()) }
@@ -31,6 +32,7 @@ pub spec fn is_founded(question: Question, statements: [Statement]) -> Bool {
 
 pub fn Conversation.new(take agenda: List<Topic>) -> Conversation {
   claim result.open == [] and result.statements == [] and result.strays == []
+  claim result.answered_at is none
 
   Conversation { agenda }
 }
@@ -59,6 +61,8 @@ pub fn Conversation.hear(edit self, remark: Remark, among: Size) -> Fact? {
     @open == old @open and @statements == old @statements and @strays == old @strays + [remark]
   }
 
+  claim (@answered_at is none) == (result is none)
+
   // The remark closes the latest question that it fits, and leaves all the others open.
   claim every at in 0..among {
     if is_latest_fit((old @open)[..among], at, remark) {
@@ -71,6 +75,7 @@ pub fn Conversation.hear(edit self, remark: Remark, among: Size) -> Fact? {
 
   at = @open[..among].find_last_where(question => remark.answers(question.wants())) else {
     @strays.push(remark)
+    @answered_at = none
     return none
   }
 
@@ -79,6 +84,9 @@ pub fn Conversation.hear(edit self, remark: Remark, among: Size) -> Fact? {
   @answered_at = at
   fact
 }
+
+// You let a turn go by without a remark, so any answer before it is now too old to take back.
+pub fn Conversation.hear_nothing(edit self) { @answered_at = none }
 
 // Returns how many of the open questions would be left if she dropped your last answer's follow-up.
 spec fn kept_size(talk: Conversation) -> Int {
@@ -91,7 +99,8 @@ pub spec fn can_take_back(talk: Conversation) -> Bool {
   talk.statements.last() is some(said)
     and not said.is_taken_back
     and (said.fact.follow_up() is none or talk.open.last() == said.fact.follow_up())
-    and talk.answered_at <= kept_size(talk)
+    and talk.answered_at is some(at)
+    and at <= kept_size(talk)
     and every question in talk.open[..kept_size(talk)] {
       is_founded(question, talk.statements[..talk.statements.size - 1])
     }
@@ -102,7 +111,8 @@ pub spec fn reopened(talk: Conversation) -> [Question] {
   require can_take_back(talk)
 
   fact = talk.statements[talk.statements.size - 1].fact
-  talk.open[..talk.answered_at] + [fact.question] + talk.open[talk.answered_at..kept_size(talk)]
+  at = talk.answered_at else return talk.open  // The `require` rules this out.
+  talk.open[..at] + [fact.question] + talk.open[at..kept_size(talk)]
 }
 
 // Returns the statements with the last one taken back.
@@ -111,18 +121,20 @@ pub spec fn withdrawn(statements: [Statement]) -> [Statement] {
   statements[..statements.size - 1] + [Statement { fact: said.fact, is_taken_back: true }]
 }
 
-// Takes back your last answer, and returns the fact that it gave. She drops its follow-up, and its
-// question is open again at `answered_at`.
-pub fn Conversation.take_back(edit self) -> Fact {
+// Takes back the answer that you just gave. She drops its follow-up, and its question is open again
+// in its old place. Returns the fact that it gave, and that place.
+pub fn Conversation.take_back(edit self) -> (Fact, Size) {
   proved require can_take_back(self)
-  claim result == (old @statements).last()?.fact and @statements == withdrawn(old @statements)
+  claim result.0 == (old @statements).last()?.fact and @statements == withdrawn(old @statements)
+  claim result.1 == old @answered_at and @answered_at is none
   claim @open == reopened(old self)
 
+  at = @answered_at.take() else panic("you have just answered")
   edit said = @statements.last() else panic("you have just answered")
   said.is_taken_back = true
   if said.fact.follow_up() is not none { _ = @open.pop() }
-  @open.insert(@answered_at, said.fact.question)
-  said.fact
+  @open.insert(at, said.fact.question)
+  (said.fact, at)
 }
 
 // Asks about the fact, and returns the question, unless its topic has run out.

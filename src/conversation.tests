@@ -63,8 +63,8 @@ test "taking an answer back reopens its question in its old place, and drops the
   remark = each(Remark.only_twice, Remark.mother, Remark.love)
   talk.is_told(remark)
 
-  fact = talk.take_back()
-  expect fact.answer == remark and fact.question == talk.open[talk.answered_at]
+  (fact, at) = talk.take_back()
+  expect fact.answer == remark and fact.question == talk.open[at]
   expect talk.open == before.open
   expect talk.statements == [Statement { fact, is_taken_back: true }] and talk.facts() == []
 }
@@ -74,7 +74,7 @@ test "a topic that she raised after the answer stays open" {
   _ = talk.change_subject()
   for remark in [Remark.only_twice, :mother, :kettle, :love] { talk.is_told(remark) }
 
-  expect talk.take_back().told_to_you() == "You gave up singing for love."
+  expect talk.take_back().0.told_to_you() == "You gave up singing for love."
   expect talk.open.map(question => question.text())
     == ["Why did you give up singing?", "Who do you live with?"]
   expect talk.facts().map(fact => fact.answer) == [:only_twice, :mother, :kettle]

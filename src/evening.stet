@@ -33,16 +33,15 @@ pub type Evening {
   pub readonly talk: Conversation,
   pub readonly length: Length,
   pub readonly turns_left: Size,
-  pub readonly has_just_answered: Bool = false,
 }
   // The chef never runs out: there's a fresh remark for each turn that's left.
   claim @belt.unserved.size >= @turns_left
-  claim if @has_just_answered and @turns_left > 0 { can_take_back(@talk) }
+  claim if @talk.answered_at is not none and @turns_left > 0 { can_take_back(@talk) }
   claim times_taken_back(@talk) <= 3
 
 pub fn Evening.new(seed: u64, length: Length = usual_length) -> Evening {
   claim result.talk.statements == [] and result.talk.strays == []
-  claim result.length == length and result.turns_left == length and not result.has_just_answered
+  claim result.length == length and result.turns_left == length and result.talk.answered_at is none
   claim never panics
 
   var rng = random.new(seed), agenda = List<Topic>()
@@ -65,7 +64,7 @@ pub fn Evening.refusal(self, move: Move) -> Refusal? {
   claim result
     == if move is not :take_back {
       none
-    } else if not @has_just_answered {
+    } else if @talk.answered_at is none {
       Refusal.no_answer
     } else if times_taken_back(@talk) >= 3 {
       Refusal.too_many
@@ -74,7 +73,7 @@ pub fn Evening.refusal(self, move: Move) -> Refusal? {
     }
 
   if move is not :take_back { return none }
-  if not @has_just_answered { return :no_answer }
+  if @talk.answered_at is none { return :no_answer }
   used = @talk.statements.count(said => said.is_taken_back)
   if used >= take_backs_per_evening { :too_many } else { none }
 }
@@ -105,10 +104,10 @@ pub fn Evening.play(edit self, move: Move) -> Turn {
   spec is_sorry = move is :take_back
   spec said = spoken(old self, move)
   spec open = if is_sorry { reopened(old @talk) } else { (old @talk).open }
-  spec tried = if is_sorry { (old @talk).open[..(old @talk).answered_at] } else { (old @talk).open }
+  spec tried = if is_sorry and old @talk.answered_at is some(at) { open[..at] } else { open }
   spec heard = if is_sorry { withdrawn((old @talk).statements) } else { (old @talk).statements }
   claim result.taken_back == if is_sorry { (old @talk.statements).last()?.fact } else { none }
-  claim @has_just_answered == (result.action is :answered(_, _))
+  claim (@talk.answered_at is not none) == (result.action is :answered(_, _))
 
   // Each plate that you don't take stays on the belt, and they all move the same distance.
   claim every at in 0..belt_size {
@@ -192,42 +191,54 @@ pub fn Evening.play(edit self, move: Move) -> Turn {
       or (result.taken_back is some(fact) and fact.follow_up() == question)
   }
 
-  @turns_left -= 1
-  @has_just_answered = false
-  taken_back = if move is :take_back { @talk.take_back() } else { none }
-  action = if taken_back is some(fact) { @say(fact.answer, @talk.answered_at) } else { @act(move) }
+  (taken_back, action) = act(edit @talk, edit @belt, move)
   @belt.advance()
-  question = if @is_over() { none } else { @respond(action) }
-  @has_just_answered = action is :answered(_, _)
+  @turns_left -= 1
+  question = if @turns_left == 0 { none } else { respond(edit @talk, action) }
   Turn { taken_back, action, question }
 }
 
-fn Evening.act(edit self, move: Move) -> Action {
-  proved require @belt.unserved.size > @turns_left and not @has_just_answered
+// Makes your move. Returns the fact that it took back, if any, and what she made of the move. This
+// and `respond` take parts of the evening, since its claims hold only between turns.
+fn act(edit talk: Conversation, edit belt: Belt, move: Move) -> (Fact?, Action) {
+  proved require not belt.unserved.is_empty()
+  proved require move is not :take_back or can_take_back(talk)
 
-  :pick_up(position) = move else return :waited
-  match @belt.pick_up(position) {
-    :dish(dish) => :ate(dish)
-    :remark(remark) => @say(remark, @talk.open.size)
+  match move {
+    :pick_up(position) => match belt.pick_up(position) {
+      :remark(remark) => (none, say(edit talk, remark, talk.open.size))
+      :dish(dish) => {
+        talk.hear_nothing()
+        (none, :ate(dish))
+      }
+    }
+    :wait => {
+      talk.hear_nothing()
+      (none, :waited)
+    }
+    :take_back => {
+      (fact, reopened_at) = talk.take_back()
+      (fact, say(edit talk, fact.answer, reopened_at))
+    }
   }
 }
 
 // She tries the remark against the earliest `among` of the open questions.
-fn Evening.say(edit self, remark: Remark, among: Size) -> Action {
-  proved require among <= @talk.open.size and not @has_just_answered
+fn say(edit talk: Conversation, remark: Remark, among: Size) -> Action {
+  proved require among <= talk.open.size
 
-  fact = @talk.hear(remark, among) else return :blurted(remark)
-  :answered(fact, @talk.answered_at < @talk.open.size)
+  fact = talk.hear(remark, among) else return :blurted(remark)
+  is_late = talk.answered_at is some(at) and at < talk.open.size
+  :answered(fact, is_late)
 }
 
 // She can't bear a silence, but she won't ask anything while your mouth is full.
-fn Evening.respond(edit self, action: Action) -> Question? {
-  proved require not @has_just_answered
-  proved require if action is :answered(fact, _) { @talk.statements.has(Statement { fact }) }
+fn respond(edit talk: Conversation, action: Action) -> Question? {
+  proved require if action is :answered(fact, _) { talk.statements.has(Statement { fact }) }
 
   match action {
-    :answered(fact, _) => @talk.pursue(fact) else @talk.change_subject()
-    :blurted(_) | :waited => @talk.change_subject()
+    :answered(fact, _) => talk.pursue(fact) else talk.change_subject()
+    :blurted(_) | :waited => talk.change_subject()
     :ate(_) => none
   }
 }
@@ -253,7 +264,5 @@ pub fn stays_in_step(edit shorter: Evening, edit longer: Evening, move: Move) ->
 }
 
 fn is_in_step(one: Evening, other: Evening) -> Bool {
-  one.belt == other.belt
-    and one.talk == other.talk
-    and one.has_just_answered == other.has_just_answered
+  one.belt == other.belt and one.talk == other.talk
 }
