@@ -1,10 +1,11 @@
 // The date itself, a turn at a time: you act, she responds, and the belt moves on.
 import random
-import ./belt { Belt, Dish, Position, belt_size, stride }
-import ./conversation { Conversation, can_take_back, is_latest_fit, reopened, withdrawn }
+import ./belt { Belt, Dish, Position }
+import ./conversation { Conversation, can_take_back }
 import ./questions { Fact, Question, Statement }
 import ./remarks { Remark }
 import ./topics { Topic }
+import ./turn_rules
 
 // How many turns a date lasts.
 pub type Length = Int where 10 <= it <= 60
@@ -78,118 +79,17 @@ pub fn Evening.refusal(self, move: Move) -> Refusal? {
   if used >= take_backs_per_evening { :too_many } else { none }
 }
 
-// Returns the remark that this move would say, or have her try again.
-spec fn spoken(evening: Evening, move: Move) -> Remark? {
-  if move is :take_back {
-    evening.talk.statements.last()?.fact.answer
-  } else if move is :pick_up(position) and evening.belt.plates[position] is :remark(remark) {
-    remark
-  } else {
-    none
-  }
-}
-
-// Returns the list with her new question, if she asked one, as its latest.
-spec fn with_latest(open: [Question], asked: Question?) -> [Question] {
-  if asked is some(question) { open + [question] } else { open }
-}
-
+// Plays one turn.
 pub fn Evening.play(edit self, move: Move) -> Turn {
   require not @is_over() and @refusal(move) is none
   claim never panics
   claim @turns_left == old @turns_left - 1 and @length == old @length
-
-  // A sorry first takes back your last answer and reopens its question. After that it's like any
-  // other turn, except that only the questions before that one are tried.
-  spec is_sorry = move is :take_back
-  spec said = spoken(old self, move)
-  spec open = if is_sorry { reopened(old @talk) } else { (old @talk).open }
-  spec tried = if is_sorry and old @talk.answered_at is some(at) { open[..at] } else { open }
-  spec heard = if is_sorry { withdrawn((old @talk).statements) } else { (old @talk).statements }
-  claim result.taken_back == if is_sorry { (old @talk.statements).last()?.fact } else { none }
-  claim (@talk.answered_at is not none) == (result.action is :answered(_, _))
-
-  // Each plate that you don't take stays on the belt, and they all move the same distance.
-  claim every at in 0..belt_size {
-    (move is :pick_up(position) and position == at)
-      or @belt.plates[(at + belt_size - stride) % belt_size] == (old @belt.plates)[at]
-  }
-
-  // The chef serves nothing unless you take a plate, so a sorry can't change the deal.
-  claim move is :pick_up(_) or @belt.unserved == old @belt.unserved
-
-  // The gap is filled with a remark that has never been served, and none goes back to the kitchen.
-  claim if move is :pick_up(position) {
-    @belt.plates[(position + belt_size - stride) % belt_size] is :remark(fresh)
-      and (old @belt.unserved).has(fresh)
-  }
-
-  claim every remark in @belt.unserved { (old @belt.unserved).has(remark) }
-
-  // What you say answers the latest question that it can. She remembers that, and follows it up.
-  claim every at in 0..tried.size {
-    if said is some(remark) and is_latest_fit(tried, at, remark) {
-      result.action is :answered(fact, is_late)
-        and fact.question == open[at]
-        and fact.answer == remark
-        and @talk.answered_at == at
-        and is_late == (at + 1 < open.size)
-        and @talk.statements == heard + [Statement { fact }]
-        and @talk.strays == old @talk.strays
-        and (@turns_left == 0 or fact.follow_up() is none or @talk.open.last() == fact.follow_up())
-    }
-  }
-
-  // The other questions keep their order, which decides what your next remark will mean.
-  claim every at in 0..tried.size {
-    if said is some(remark) and is_latest_fit(tried, at, remark) {
-      @talk.open == with_latest(open[..at] + open[at + 1..], result.question)
-    }
-  }
-
-  claim result.action is :answered(_, _) or @talk.open == with_latest(open, result.question)
-
-  // She remembers a remark that fits nothing, too.
-  claim if said is some(remark) and not tried.any(question => remark.answers(question.wants())) {
-    result.action == :blurted(remark) and @talk.strays == old @talk.strays + [remark]
-  }
-
-  // If you say nothing, the turn is told as a silence, or as the dish that you took. An answer
-  // that comes of a sorry is always late.
-  claim match move {
-    :wait => result.action == :waited
-    :take_back => result.action is :answered(_, true) | :blurted(_)
-    :pick_up(position) => if (old @belt.plates)[position] is :dish(dish) {
-      result.action == :ate(dish)
-    }
-  }
-
-  // She asks nothing after the last turn or while you eat. Otherwise she follows up what you said,
-  // or else raises the next topic on her list and crosses it off.
-  claim if @turns_left == 0 or result.action is :ate(_) {
-    result.question is none and @talk.agenda == old @talk.agenda
-  } else if result.action is :answered(fact, _) and fact.follow_up() is some(next) {
-    result.question == next and @talk.agenda == old @talk.agenda
-  } else if result.question is some(question) {
-    question.earlier == [] and old @talk.agenda == [question.topic] + @talk.agenda
-  } else {
-    old @talk.agenda == [] and @talk.agenda == []
-  }
-
-  // She learns nothing unless you say something that answers a question that she has asked.
-  claim @talk.statements == heard
-    or (said is some(remark) and tried.any(question => remark.answers(question.wants())))
-
-  // Nor does she ever put words in your mouth.
-  claim @talk.strays == old @talk.strays
-    or (said is some(remark) and @talk.strays == old @talk.strays + [remark])
-
-  // A question that you don't answer stays open, unless it followed up what you took back.
-  claim every question in old @talk.open {
-    @talk.open.has(question)
-      or (result.action is :answered(fact, _) and fact.question == question)
-      or (result.taken_back is some(fact) and fact.follow_up() == question)
-  }
+  claim turn_rules.of_action(old self, move, result)
+  claim turn_rules.of_answers(old self, move, result, self)
+  claim turn_rules.of_strays(old self, move, self)
+  claim turn_rules.of_open_questions(old self, move, result, self)
+  claim turn_rules.of_next_question(old self, result, self)
+  claim turn_rules.of_belt(old self, move, self)
 
   (taken_back, action) = act(edit @talk, edit @belt, move)
   @belt.advance()
