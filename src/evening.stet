@@ -13,7 +13,7 @@ pub type Length = Int where 10 <= it <= 60
 pub const usual_length = 20
 
 // She's nervous, and asks this many before you can get a word in.
-const opening_questions = 2
+pub const opening_questions = 2
 
 const take_backs_per_evening = 3
 

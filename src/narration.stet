@@ -1,12 +1,11 @@
 // Tells what was said and done at the counter.
 import ./belt { Dish }
 import ./conversation { Conversation }
-import ./evening { Evening, Refusal, Turn }
+import ./evening { Evening, Refusal, Turn, opening_questions, usual_length }
 import ./layout { labeled, paragraph, rule }
 import ./questions { Fact }
 import ./remarks { Remark }
-import ./topics { Mood }
-import ./wording { nth }
+import ./topics { Mood, Topic }
 
 pub fn opening(talk: Conversation) -> Text {
   [first, second] = talk.open else panic("she opens with two questions")
@@ -30,7 +29,7 @@ pub fn turn(played: Turn, evening: Evening) -> Text {
     :blurted(remark) =>
       your_words(played, remark) + aside(nth(blank_looks(played), evening.talk.strays.size))
     :ate(dish) => aside("{mouthful(dish)} She waits politely while you chew.")
-    :waited => aside(nth(silences, evening.turns_left))
+    :waited => aside(silence(evening))
   }
 
   action + next_question(played, evening)
@@ -82,7 +81,7 @@ fn answer(fact: Fact, is_late: Bool, facts: [Fact]) -> Text {
 fn next_question(played: Turn, evening: Evening) -> Text {
   if played.question is some(question) {
     if not question.earlier.is_empty() { return hers(question.text()) }
-    return hers("{nth(changes_of_subject, evening.talk.agenda.size)} {question.text()}")
+    return hers("{change_of_subject(evening.talk)} {question.text()}")
   }
 
   if evening.is_over() or played.action is :ate(_) { return "" }
@@ -99,6 +98,11 @@ table mouthful(dish: Dish) -> Str {
   :dumplings => "You eat a dumpling. It's as hot as the sun."
 }
 
+// Returns the line with this number, where the first is 1. The list goes round in both directions,
+// so 0 is its last line.
+fn nth(lines: [Str], number: Int) -> Text { lines[(number - 1).floor_mod(lines.size)] }
+
+// These come in turn, by how many of the answers that stand have put her in this mood.
 fn gestures(mood: Mood) -> [Str] {
   match mood {
     :charmed => charmed_gestures
@@ -109,43 +113,43 @@ fn gestures(mood: Mood) -> [Str] {
 }
 
 const charmed_gestures: [Str] = [
-  "Her elbow touches yours, and neither of you mentions it.",
   "She smiles at her chopsticks.",
   "She goes the colour of the pickled ginger.",
   "She pours your tea before her own.",
   "Her stool seems to be a little closer than it was.",
   "She looks right at you, for nearly a second.",
   "She has folded her chopstick wrapper into something like a swan.",
+  "Her elbow touches yours, and neither of you mentions it.",
 ]
 
 const impressed_gestures: [Str] = [
-  "She eats all the wasabi without noticing.",
   "She sits up a bit.",
   "She puts her glasses on to look at you.",
   "She underlines something on the list.",
   "Her rice stops halfway to her mouth, and stays there.",
+  "She eats all the wasabi without noticing.",
 ]
 
 const puzzled_gestures: [Str] = [
-  "She counts something on her fingers, and gives up.",
   "She nods for slightly too long.",
   "She writes something on the list, and crosses it out.",
   "She looks at the chef. The chef shrugs.",
   "She stirs her soy sauce.",
+  "She counts something on her fingers, and gives up.",
 ]
 
 const alarmed_gestures: [Str] = [
-  "Under the counter, she shares her location with someone.",
   "She moves her bag to her other side.",
   "She checks where the exits are.",
   "She slides the sharper chopstick out of your reach.",
   "The man on the next stool asks for his bill.",
+  "Under the counter, she shares her location with someone.",
 ]
 
-// After a sorry, she tries only the questions before the one that's reopened.
+// These come in turn, one for each remark that answers nothing. After a sorry, she tries only the
+// questions before the one that's reopened.
 fn blank_looks(played: Turn) -> List<Str> {
   [
-    "It answers nothing. She looks behind her, in case it was for someone else.",
     if played.taken_back is none {
       "She tries it against every open question. It fits nothing."
     } else {
@@ -153,25 +157,36 @@ fn blank_looks(played: Turn) -> List<Str> {
     },
     "It answers nothing. It just lies there on the counter between you.",
     "It answers nothing. She gives it a small, brave laugh.",
+    "It answers nothing. She looks behind her, in case it was for someone else.",
   ]
 }
 
+// Each turn has the next line, whether or not you're silent in it. A date of the usual length
+// starts at the first, and any other is lined up with it so that they end on the same line.
+fn silence(evening: Evening) -> Text { nth(silences, usual_length - evening.turns_left) }
+
 const silences: [Str] = [
-  "You say nothing. The belt squeaks.",
-  "You open your mouth, and then use it to breathe.",
-  "You both read the label on the soy sauce.",
-  "You straighten your chopsticks. They were straight.",
-  "You both watch a melon go by.",
   "You drink from your cup, which has been empty for some time.",
+  "You both watch a melon go by.",
+  "You straighten your chopsticks. They were straight.",
+  "You both read the label on the soy sauce.",
+  "You open your mouth, and then use it to breathe.",
+  "You say nothing. The belt squeaks.",
   "Somewhere, a rice cooker finishes.",
 ]
 
+// These come in turn, one for each topic after those that she opens with.
+fn change_of_subject(talk: Conversation) -> Text {
+  raised = Topic.all.size - talk.agenda.size
+  nth(changes_of_subject, raised - opening_questions)
+}
+
 const changes_of_subject: [Str] = [
-  "Anyway.",
-  "I'll try a different one.",
-  "Um. What else.",
-  "She's underlined this one.",
   "Sorry. Next one.",
-  "This one isn't on the list.",
+  "She's underlined this one.",
+  "Um. What else.",
+  "I'll try a different one.",
+  "Anyway.",
   "Can I ask something else?",
+  "This one isn't on the list.",
 ]

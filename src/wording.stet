@@ -75,9 +75,6 @@ fn reword(sentence: Str, replacement: fn(Str) -> Str) -> Text {
   words.split(' ').map(replacement).join(" ") + "."
 }
 
-// Goes through the lines in turn, so that none is repeated until they've all been used.
-pub fn nth(lines: [Str], count: Size) -> Text { lines[count % lines.size] }
-
 fn is_at_sentence_start(text: Str) -> Bool {
   text.is_empty() or [". ", "? ", "! "].any(ending => text.ends_with(ending))
 }
