@@ -59,7 +59,7 @@ fn numbered(belt: [Plate], at: Size) -> Text { "  {at + 1} {label(belt[at])}" }
 
 fn label(plate: Plate) -> Text {
   match plate {
-    :remark(remark) => "\"{remark.said}.\""
+    :remark(remark) => remark.quoted()
     :dish(dish) => "({dish.label})"
   }
 }

@@ -54,8 +54,7 @@ fn obey(edit evening: Evening, line: [u8]) -> Bool {
     }
     :questions => show(display.open_questions(evening.talk.open))
     :help => show(display.help())
-    :unknown =>
-      show("That isn't within reach. Type 1 to 6, wait, sorry, questions, help or leave.\n")
+    :unknown => show(narration.not_understood)
     :leave => return false
   }
 

@@ -72,7 +72,7 @@ fn message(statements: [Statement], strays: [Remark], decision: Verdict) -> List
   }
 
   if not strays.is_empty() {
-    quotes = strays.map(remark => "\"{remark.said}.\"").join(" ")
+    quotes = strays.map(remark => remark.quoted()).join(" ")
     parts.push("They said, in answer to nothing: {quotes} I keep turning it over.")
   }
 

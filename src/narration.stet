@@ -1,6 +1,7 @@
 // Tells what was said and done at the counter.
 import ./belt { Dish }
 import ./conversation { Conversation }
+import ./description { count_of }
 import ./evening { Evening, Refusal, Turn, opening_questions, usual_length }
 import ./layout { labeled, paragraph, rule }
 import ./questions { Fact }
@@ -40,6 +41,9 @@ pub table refusal(reason: Refusal) -> Str {
   :too_many  => "She has believed that three times already. This one stands.\n"
 }
 
+pub const not_understood =
+  "That isn't within reach. Type 1 to 6, wait, sorry, questions, help or leave.\n"
+
 pub fn parting(evening: Evening) -> Text {
   paragraph(
     if evening.is_over() {
@@ -53,8 +57,8 @@ pub fn parting(evening: Evening) -> Text {
 
 // Tells how she came to consider the remark: you said it, or took back what it had answered.
 fn your_words(played: Turn, remark: Remark) -> Text {
-  fact = played.taken_back else return yours("{remark.said}.")
-  yours("Sorry, no. I was answering something else.")
+  fact = played.taken_back else return yours(remark.quoted())
+  yours(`"Sorry, no. I was answering something else."`)
     + hers(reply_to_sorry(fact.mood()))
     + aside("[Taken back: {fact.told_to_you()}]")
 }
@@ -71,7 +75,7 @@ fn answer(fact: Fact, is_late: Bool, facts: [Fact]) -> Text {
     text += aside("It takes her a moment. You must mean: {fact.question.text()}")
   }
 
-  gesture = nth(gestures(fact.mood()), facts.count(other => other.mood() == fact.mood()))
+  gesture = nth(gestures(fact.mood()), count_of(fact.mood(), facts))
   text
     + hers(fact.reply())
     + aside(gesture)
@@ -88,7 +92,7 @@ fn next_question(played: Turn, evening: Evening) -> Text {
   aside("She turns the list over, but there's nothing on the back.")
 }
 
-fn yours(speech: Str) -> Text { labeled("You   ", "\"{speech}\"") }
+fn yours(quote: Str) -> Text { labeled("You   ", quote) }
 fn hers(speech: Str) -> Text { labeled("Nora  ", "\"{speech}\"") }
 fn aside(text: Str) -> Text { labeled("      ", text) }
 

@@ -105,6 +105,9 @@ pub const usual_remarks = 67
 // The rest are the chef's specials, which he keeps back for the end of a very long date.
 pub fn Remark.is_special(self) -> Bool { Int(self) >= usual_remarks }
 
+// Returns the remark as it's printed whole, in quotes and with its full stop.
+pub fn Remark.quoted(self) -> Text { "\"{@said}.\"" }
+
 pub fn Remark.is_of(self, kind: Kind) -> Bool { @kinds.has(kind) }
 
 pub fn Remark.answers(self, kind: Kind) -> Bool {
