@@ -1,9 +1,9 @@
 // What the tests of several modules share.
 import ./belt { Position, reach }
-import ./description { warmth }
 import ./evening { Evening, Length, Move, Turn, usual_length }
 import ./questions { Fact, Question, Statement }
 import ./remarks { Kind, Remark, Tone }
+import ./scoring { total_points }
 import ./topics { Topic }
 
 // The words that ask for a remark of this kind, as README.md gives them.
@@ -92,13 +92,13 @@ pub fn expect_lines(lines: [Text], file: [u8]) {
 pub fn tactful_moves(seed: u64, length: Length = usual_length) -> List<Move> {
   var evening = Evening(seed, length), moves = List<Move>()
   while not evening.is_over() {
-    var best = Move.wait, best_warmth = -1
+    var best = Move.wait, best_points = -1
     for position in 0..reach {
       var trial = copy evening
       if trial.play(:pick_up(position)).action is :answered(fact, _)
-          and warmth([fact], 0) > best_warmth {
+          and total_points([fact], 0) > best_points {
         best = :pick_up(position)
-        best_warmth = warmth([fact], 0)
+        best_points = total_points([fact], 0)
       }
     }
 

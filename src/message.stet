@@ -1,10 +1,11 @@
-// Words her message to her sister, from nothing but what she heard you say and the date's length.
-import ./description { Verdict, count_of, paragraphs, verdict }
+// What she tells her sister. She's given only what she heard and the date's length, so she has no
+// way to bring in a question that you didn't answer or a remark that you didn't take.
 import ./evening { Length }
 import ./layout { labeled, rule }
 import ./questions { Fact, Statement, standing }
 import ./remarks { Remark }
-import ./topics { Mood }
+import ./scoring { Verdict, count_of, verdict }
+import ./topics { Mood, Topic }
 import ./wording { uncapitalize }
 
 pub fn exchange(statements: [Statement], strays: [Remark], length: Length) -> Text {
@@ -78,6 +79,32 @@ fn message(statements: [Statement], strays: [Remark], decision: Verdict) -> List
 
   parts.push(closing(decision))
   parts
+}
+
+// Returns one paragraph for each topic, in the order that you first spoke of them.
+fn paragraphs(statements: [Statement]) -> List<List<Statement>> {
+  // She adds nothing, and leaves nothing out.
+  claim every paragraph in result {
+    every said in paragraph { statements.has(said) }
+  }
+
+  claim every said in statements {
+    any paragraph in result { paragraph.has(said) }
+  }
+
+  // A paragraph has all of one topic in the order that you told it, since "it" and "there" in a
+  // fact point back to the one before. No topic is told twice.
+  claim every paragraph in result {
+    paragraph.first() is some(first)
+      and paragraph
+        == statements.filter(said => said.fact.question.topic == first.fact.question.topic)
+  }
+
+  claim result.all_distinct(paragraph => paragraph.first()?.fact.question.topic)
+
+  var topics = List<Topic>()
+  for said in statements { topics.push_unique(said.fact.question.topic) }
+  topics.map(topic => statements.filter(said => said.fact.question.topic == topic))
 }
 
 fn retold(paragraph: [Statement]) -> Text {

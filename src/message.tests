@@ -313,3 +313,11 @@ test "if nothing stands, her sister asks about the list" {
   expect exchange(taken_back(facts_by_mood(alarmed: 1)), [], usual_length)
     .contains("Bea   did you even use the list\n")
 }
+
+test "facts on one topic go together, however they were interleaved" {
+  prison = first_fact(:prison, :only_twice)
+  karaoke = first_fact(:karaoke, :just_once)
+  theft = Fact { question: prison.follow_up() else panic("there's more"), answer: :teaspoon }
+  expect paragraphs(stated([prison, karaoke, theft]))
+    == [stated([prison, theft]), stated([karaoke])]
+}

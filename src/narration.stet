@@ -1,11 +1,11 @@
 // Tells what was said and done at the counter.
 import ./belt { Dish }
 import ./conversation { Conversation }
-import ./description { count_of }
 import ./evening { Evening, Refusal, Turn, opening_questions, usual_length }
 import ./layout { labeled, paragraph, rule }
 import ./questions { Fact }
 import ./remarks { Remark }
+import ./scoring { count_of }
 import ./topics { Mood, Topic }
 
 pub fn opening(talk: Conversation) -> Text {

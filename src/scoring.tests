@@ -1,14 +1,6 @@
 import ./belt { reach }
 import ./evening { Evening, Move, usual_length }
-import ./helpers { facts_by_mood, first_fact, stated, tactful_moves }
-
-test "facts on one topic go together, however they were interleaved" {
-  prison = first_fact(:prison, :only_twice)
-  karaoke = first_fact(:karaoke, :just_once)
-  theft = Fact { question: prison.follow_up() else panic("there's more"), answer: :teaspoon }
-  expect paragraphs(stated([prison, karaoke, theft]))
-    == [stated([prison, theft]), stated([karaoke])]
-}
+import ./helpers { facts_by_mood, tactful_moves }
 
 test "a second date takes fourteen points in a date of the usual length" {
   expect verdict(facts_by_mood(charmed: 7), 0, usual_length) == :smitten
@@ -62,7 +54,9 @@ fn can_be_won(evening: Evening) -> Bool {
     next
   })
 
-  outcomes.sorted_by(next => -warmth(next.talk.facts(), next.talk.strays.size)).any(can_be_won)
+  outcomes
+    .sorted_by(next => -total_points(next.talk.facts(), next.talk.strays.size))
+    .any(can_be_won)
 }
 
 test "none of the first hundred evenings is hopeless, however short the date" {
