@@ -16,7 +16,7 @@ pub fn parse(line: Str, belt: Belt) -> Command {
     else => if typed.to_int() is some(number) {
       pick_up(number.checked_sub(1))
     } else {
-      parse_words(without_punctuation(typed), belt)
+      parse_words(bare_words(typed), belt)
     }
   }
 }
@@ -29,8 +29,7 @@ fn parse_words(words: Str, belt: Belt) -> Command {
     "questions" => :questions
     "help" => :help
     "leave" | "quit" | "exit" => :leave
-    else =>
-      pick_up(belt.plates[..reach].find_where(plate => without_punctuation(name(plate)) == words))
+    else => pick_up(belt.plates[..reach].find_where(plate => bare_name(plate) == words))
   }
 }
 
@@ -42,12 +41,16 @@ fn pick_up(at: Int?) -> Command {
   }
 }
 
-fn name(plate: Plate) -> Text {
+// Returns the words on a plate.
+fn name(plate: Plate) -> Str {
   match plate {
-    :remark(remark) => remark.said.lower_ascii()
+    :remark(remark) => remark.said
     :dish(dish) => dish.label
   }
 }
+
+// Returns the plate's name in the form that a typed line is compared with.
+fn bare_name(plate: Plate) -> Text { bare_words(name(plate).lower_ascii()) }
 
 // This takes the place of bytes that aren't UTF-8. It's a symbol, but they may have been a word.
 const unreadable: Char = '\u{fffd}'
@@ -58,11 +61,13 @@ fn is_emoji_glue(c: Char) -> Bool {
   c is '\u{200d}' | '\u{fe0e}' | '\u{fe0f}' | '\u{e0020}'..='\u{e007f}'
 }
 
-fn without_punctuation(text: Str) -> Text {
+// Runs the words together, without spaces, punctuation, symbols or the invisible parts of emoji.
+fn bare_words(text: Str) -> Text {
   var words = ""
   for c in text.chars {
-    is_punctuation = c.is_space() or (unicode.is_punctuation_or_symbol(c) and c != unreadable)
-    if not is_punctuation and not is_emoji_glue(c) { words.push_char(c) }
+    is_ignored =
+      c.is_space() or (unicode.is_punctuation_or_symbol(c) and c != unreadable) or is_emoji_glue(c)
+    if not is_ignored { words.push_char(c) }
   }
 
   words

@@ -102,7 +102,7 @@ test "however you decorate a plate's words or a command's, they mean the same" (
 ) {
   belt = Evening(seed).belt
   commands: List<Text> = ["wait", "sorry", "questions", "help", "leave", "quit", "exit"]
-  for words in commands + belt.plates[..6].map(name) {
+  for words in commands + belt.plates[..6].map(plate => name(plate).lower_ascii()) {
     line = decorated(words, decorations)
     expect parse(words, belt) != :unknown
     expect parse(if is_shouted { line.upper_ascii() } else { line }, belt) == parse(words, belt)
@@ -134,5 +134,5 @@ test "a plate is named by all of its words, and no others" {
 
 test "no two plates go by the same name" {
   plates = Remark.all.map(remark => Plate.remark(remark)) + Dish.all.map(dish => Plate.dish(dish))
-  expect Set.of(plates.map(plate => without_punctuation(name(plate)))).size == plates.size
+  expect Set.of(plates.map(bare_name)).size == plates.size
 }

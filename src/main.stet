@@ -20,7 +20,7 @@ const random_seeds = 1_000_000
 
 // There's no other way to spend a turn.
 claim never uses Evening.play except [obey]
-claim never uses obey except [play]
+claim never uses obey except [take_turns]
 
 // Prints the lines, and a blank one after them.
 fn show(lines: Str) { Console.print(lines) }
@@ -61,8 +61,8 @@ fn obey(edit evening: Evening, line: [u8]) -> Bool {
   true
 }
 
-// Plays until the restaurant closes, the player leaves or the input ends.
-fn play(edit evening: Evening) {
+// Goes on until the restaurant closes, the player leaves or the input ends.
+fn take_turns(edit evening: Evening) {
   // Each line that you type is obeyed once, before the next is read.
   claim before obey(_, line) {
     last io.Reader.read_line returned some(typed)
@@ -86,24 +86,24 @@ fn play(edit evening: Evening) {
   }
 }
 
-// Plays the evening, and then shows her message.
+// Takes all of your turns, and then shows her message.
 fn go_on_date(edit evening: Evening) {
   // What's shown is the message about all that she heard, and no other is written.
   claim if succeeds {
-    message.exchange.calls.size == 1 and any message.exchange(statements, strays, _) returned text {
+    message.compose.calls.size == 1 and any message.compose(statements, strays, _) returned text {
       statements == evening.talk.statements and strays == evening.talk.strays and show(text) called
     }
   }
 
   // She judges you by the length that the date was set to, however soon you left.
-  claim before message.exchange(_, _, length) { length == old evening.length }
+  claim before message.compose(_, _, length) { length == old evening.length }
 
   // That's the evening that you played, since no other is begun.
   claim never uses Evening.new
 
-  play(edit evening)
+  take_turns(edit evening)
   show(narration.parting(evening))
-  show(message.exchange(evening.talk.statements, evening.talk.strays, evening.length))
+  show(message.compose(evening.talk.statements, evening.talk.strays, evening.length))
 }
 
 fn main() -> u8 {

@@ -8,9 +8,10 @@ import ./scoring { Verdict, count_of, verdict }
 import ./topics { Mood, Topic }
 import ./wording { uncapitalize }
 
-pub fn exchange(statements: [Statement], strays: [Remark], length: Length) -> Text {
-  // Her message comes from all that she heard, and her verdict from all of it that stands.
-  claim any message(told, quoted, decided) returned _ {
+// Returns the whole message: Nora's part, Bea's lines around it, the banner and the tally.
+pub fn compose(statements: [Statement], strays: [Remark], length: Length) -> Text {
+  // Her part comes from all that she heard, and her verdict from all of it that stands.
+  claim any noras_part(told, quoted, decided) returned _ {
     told == statements
       and quoted == strays
       and decided == verdict(standing(statements), strays.size, length)
@@ -32,7 +33,7 @@ pub fn exchange(statements: [Statement], strays: [Remark], length: Length) -> Te
     + "\n"
     + labeled("Bea   ", "well?? what are they like")
     + "\n"
-    + labeled("Nora  ", message(statements, strays, decision).join("\n\n"))
+    + labeled("Nora  ", noras_part(statements, strays, decision).join("\n\n"))
     + "\n"
     + labeled("Bea   ", sisters_reply(facts))
     + "\n"
@@ -41,8 +42,8 @@ pub fn exchange(statements: [Statement], strays: [Remark], length: Length) -> Te
     + ", answered nothing {strays.size}\n"
 }
 
-// Returns the paragraphs of her message.
-fn message(statements: [Statement], strays: [Remark], decision: Verdict) -> List<Text> {
+// Returns the paragraphs that Nora writes.
+fn noras_part(statements: [Statement], strays: [Remark], decision: Verdict) -> List<Text> {
   // Each fact and each stray remark is there, word for word.
   claim every said in statements {
     any part in result { part.contains(reported(said)) }

@@ -47,7 +47,7 @@ test "her whole message" {
   prison = Fact { question: Question { topic: :prison }, answer: :only_twice }
   karaoke = Fact { question: Question { topic: :karaoke }, answer: :forty_times }
   theft = Fact { question: prison.follow_up() else panic("there's more"), answer: :crowbar }
-  expect exchange(stated([prison, karaoke, theft]), [:mother], usual_length) == """
+  expect compose(stated([prison, karaoke, theft]), [:mother], usual_length) == """
     == Later, on the bus =========================================================
 
     Bea   well?? what are they like
@@ -73,12 +73,12 @@ test "her whole message" {
 }
 
 test "if you said nothing, she has nothing to tell" {
-  expect message([], [], verdict([], 0, usual_length))
+  expect noras_part([], [], verdict([], 0, usual_length))
     == ["I wish I had more to tell you. I still feel as if I haven't met them."]
 }
 
 test "her sister doesn't say that she was the one you waited for" {
-  text = unwrapped(exchange(stated([first_fact(:waiting, :eleven_years)]), [], usual_length))
+  text = unwrapped(compose(stated([first_fact(:waiting, :eleven_years)]), [], usual_length))
   expect text.contains("Nora They waited for me outside for eleven years.")
   expect text.contains("the part where they waited for you outside for eleven years.")
 }
@@ -111,7 +111,7 @@ fn repeated_by_bea(page: Str) -> Text {
 
 test "any fact means the same when her sister repeats it" {
   for fact in all_facts(each(Topic.all)) {
-    repeated = repeated_by_bea(exchange(stated([fact]), [], usual_length))
+    repeated = repeated_by_bea(compose(stated([fact]), [], usual_length))
     expect meaning(:bea, repeated) == meaning(:nora, fact.told_to_sister())
   }
 }
@@ -124,7 +124,7 @@ fn as_told(said: Statement) -> Text {
 // Checks the message as it's printed: it has each of these sentences once, and besides them only
 // reviewed lines, with no feeling twice. Her sister can only repeat one of the facts that stand.
 fn check_only_conveyed(statements: [Statement], strays: [Remark]) {
-  page = unwrapped(exchange(statements, strays, usual_length))
+  page = unwrapped(compose(statements, strays, usual_length))
   [_, letter, reply] = page.split_text("= Bea well?? what are they like Nora ")
       .flat_map(part => part.split_text(" Bea ").list())
     else panic("it has three parts")
@@ -180,7 +180,7 @@ fn strongest_mood(facts: [Fact]) -> Mood? {
 
 // Each paragraph ends in the first feeling of its strongest mood that she hasn't used, if any.
 fn check_paragraphs(statements: [Statement], strays: [Remark]) {
-  page = exchange(statements, strays, usual_length)
+  page = compose(statements, strays, usual_length)
   printed = page.split_text("\n\n").list()[2..].map(unwrapped)
   var unused = copy reviewed_feelings
 
@@ -257,18 +257,18 @@ test "the banner agrees with what she tells her sister" {
     (facts_by_mood(), Verdict.stranger, "No second date"),
   )
 
-  text = exchange(stated(facts), [], usual_length)
+  text = compose(stated(facts), [], usual_length)
   expect unwrapped(text).contains("{reviewed_closing(decision)} Bea ")
   expect text.contains("\n== {banner} ==") and text.count("second date") == 1
 }
 
 test "a remark that answered nothing can cost the second date" {
-  expect exchange(stated(facts_by_mood(charmed: 7)), [:crowbar], usual_length)
+  expect compose(stated(facts_by_mood(charmed: 7)), [:crowbar], usual_length)
     .contains("== No second date ==")
 }
 
 test "the last line counts each mood" {
-  expect exchange(
+  expect compose(
     stated(facts_by_mood(charmed: 1, impressed: 2, puzzled: 3, alarmed: 4)),
     [:love, :bath],
     usual_length,
@@ -280,7 +280,7 @@ test "an answer that you took back is told where you said it, and she has no fee
   marriage = first_fact(:marriage, :welsh_record)
   karaoke = first_fact(:karaoke, :only_twice)
   statements = taken_back([prison, marriage]) + stated([karaoke, first_fact(:prison, :just_once)])
-  expect message(statements, [], :stranger)[..3] == [
+  expect noras_part(statements, [], :stranger)[..3] == [
     "They have been to prison forty or fifty times. No, wait, they took that bit back. "
       + "They have been to prison just the once. Is that normal? I don't go out much.",
     "They have been married more times than anyone in Wales. No, wait, they took that bit back.",
@@ -290,7 +290,7 @@ test "an answer that you took back is told where you said it, and she has no fee
 
 // Returns her closing line, Bea's reply, the banner and the tally.
 fn ending(statements: [Statement]) -> Text {
-  exchange(statements, [], usual_length).split_text("\n\n").list().last_items(3).join("\n\n")
+  compose(statements, [], usual_length).split_text("\n\n").list().last_items(3).join("\n\n")
 }
 
 test "answers that you took back don't change the verdict, the tally or what Bea asks" {
@@ -310,7 +310,7 @@ test "answers that you took back don't change the verdict, the tally or what Bea
 }
 
 test "if nothing stands, her sister asks about the list" {
-  expect exchange(taken_back(facts_by_mood(alarmed: 1)), [], usual_length)
+  expect compose(taken_back(facts_by_mood(alarmed: 1)), [], usual_length)
     .contains("Bea   did you even use the list\n")
 }
 

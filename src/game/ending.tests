@@ -28,7 +28,7 @@ test "her message is about all that you said, whenever you leave" (
     }
   }
 
-  letter = message.exchange(conveyed.statements, conveyed.strays, usual_length)
+  letter = message.compose(conveyed.statements, conveyed.strays, usual_length)
   farewell = "To have this evening again, use --seed {seed}.\n"
   expect text.ends_with("\n\n{letter}\n{farewell}")
   expect text.contains("The belt stops.") == (turns == usual_length)
