@@ -53,33 +53,25 @@ fn noras_part(statements: [Statement], strays: [Remark], decision: Verdict) -> L
     any part in result { part.contains(remark.said) }
   }
 
-  var parts = List<Text>(), moods = List<Mood>()
-  topics = paragraphs(statements)
-  for at, paragraph in topics {
-    invariant parts.size == at
-    invariant every done in 0..at {
-      every said in topics[done] { parts[done].contains(reported(said)) }
-    }
-
-    var part = retold(paragraph)
-    facts = standing(paragraph)
-    if not facts.is_empty() {
-      mood = strongest(facts).mood()
-      used = moods.count(other => other == mood)
-      if feelings(mood).get(used) is some(feeling) { part += " {feeling}" }
-      moods.push(mood)
-    }
-
-    parts.push(part)
-  }
-
-  if not strays.is_empty() {
-    quotes = strays.map(remark => remark.quoted()).join(" ")
-    parts.push("They said, in answer to nothing: {quotes} I keep turning it over.")
-  }
-
+  var parts = told_by_topic(statements)
+  if not strays.is_empty() { parts.push(told_as_strays(strays)) }
   parts.push(closing(decision))
   parts
+}
+
+// Retells each topic, and ends it with her feeling about it if she has one left.
+fn told_by_topic(statements: [Statement]) -> List<Text> {
+  topics = paragraphs(statements)
+  felt = rationed_feelings(topics.map(lasting_mood))
+  List.filled_by(topics.size, at => {
+    story = retold(topics[at])
+    if felt[at] is some(feeling) { "{story} {feeling}" } else { story }
+  })
+}
+
+fn told_as_strays(strays: [Remark]) -> Text {
+  quotes = strays.map(remark => remark.quoted()).join(" ")
+  "They said, in answer to nothing: {quotes} I keep turning it over."
 }
 
 // Returns one paragraph for each topic, in the order that you first spoke of them.
@@ -123,6 +115,21 @@ fn reported(said: Statement) -> Text {
   if said.is_taken_back { sentence + " No, wait, they took that bit back." } else { sentence }
 }
 
+// Returns a feeling for each of these moods. No feeling comes twice: each takes the next on its
+// mood's list, and gets none once that has run out.
+fn rationed_feelings(moods: [Mood?]) -> List<Str?> {
+  List.filled_by(moods.size, at => {
+    mood = try moods[at]
+    feelings(mood).get(moods[..at].count(earlier => earlier == mood))
+  })
+}
+
+// Returns the mood that a topic leaves her in, or none if you took all of it back.
+fn lasting_mood(paragraph: [Statement]) -> Mood? {
+  facts = standing(paragraph)
+  if facts.is_empty() { none } else { strongest(facts).mood() }
+}
+
 table strength(mood: Mood) -> Int {
   :alarmed   => 3
   :puzzled   => 2
@@ -153,7 +160,6 @@ table closing(decision: Verdict) -> Str {
   :stranger   => "I wish I had more to tell you. I still feel as if I haven't met them."
 }
 
-// She uses these in order, and each of them once at most.
 fn feelings(mood: Mood) -> [Str] {
   match mood {
     :charmed => charmed_feelings
