@@ -26,8 +26,7 @@ pub type Verdict = smitten | dazzled | reckless | undecided | frightened | baffl
 
 pub fn Verdict.is_second_date(self) -> Bool { self is :smitten | :dazzled | :reckless }
 
-// The scoring as README.md gives it. This is a second opinion, so keep it apart from the code
-// above.
+// The scoring as README.md gives it. Keep this second opinion apart from the code that it checks.
 spec fn points_for(mood: Mood) -> Int {
   if mood is :charmed | :impressed { 2 } else if mood is :alarmed { -3 } else { 0 }
 }

@@ -25,7 +25,15 @@ test "the first screen shows the clock, her two questions and the belt" with sce
   expect transcript("--seed 7", []).contains("\n{screen}\n\n")
 }
 
-test "the turn that README.md shows" with scenarios {
+const readme: [u8] = embed "../../README.md"
+
+test "the example in README.md prints exactly what it shows" with scenarios {
+  expect readme.contains(`printf 'only twice\nleave\n' | tmp/main --seed 1837`)
+  expect readme.contains("```text\n{transcript("--seed 1837", ["only twice", "leave"])}```")
+}
+
+test "a turn shows your remark, the earlier question that it answers, and her reaction"
+    with scenarios {
   turn = """
     You   "Only twice."
           It takes her a moment. You must mean: How many times have you been to
