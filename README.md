@@ -205,15 +205,15 @@ The proofs cover what the game works out, for every turn of every evening, of an
 All the words that the game prints, and their order and layout, are only tested, both on the screen
 and in her message. So is the rest of this list.
 
-- Each remark and each question is listed under the kind that its words suggest. Every pairing makes
-  whole sentences, with no word doubled. After a person has answered "what", each "it" on that topic
-  is one that was read and found to mean something else.
+- Each remark is listed under the one or two kinds that its words suggest, and each question under
+  the kind that it asks for. Every pairing makes whole sentences, with no word doubled. After a
+  person has answered "what", each "it" on that topic was read and found to mean something else.
 - A fact quotes your answer, and quotes an earlier one only if the question was about it. Its other
   words are the question's, or come from a list of rewordings and linking words. Her sister gets the
   same fact as you saw, but for the pronouns, and repeats it with the same meaning.
 - Each answer puts her in the mood that was chosen for it.
 - All of her message gets printed, with a paragraph for each topic and the right banner for her
-  verdict. Besides what you conveyed, the sisters have only stock lines, which add nothing about you.
+  verdict. Besides what you conveyed, the sisters have only stock lines.
 - Each topic is told in the order that you told it. It ends with her strongest feeling about the
   answers that stand, if any do and she hasn't used all five of that mood. No feeling comes twice.
 - The screen keeps the rules. A simulated player, who sees only what's printed, checks the clock,
@@ -223,7 +223,8 @@ and in her message. So is the rest of this list.
   leave out an answer that you took back.
 - Each line that you type counts as the right move or command, or as none.
 - The date gets the `--seed` and `--turns` that you typed, or they're refused, and the last line
-  gives them back. A random evening can be had again from what it has printed, whenever it's cut off.
+  gives them back. A random evening can be had again from what it has printed, whenever it's cut
+  off.
 - Seeds 0 to 19 bring the plates that were recorded for them. The chef serves the scarcest kind of
   remark, and no special comes before you take a 56th plate.
 - She raises no topic twice.
